@@ -1,0 +1,71 @@
+// Exact fractions of any size, as they're read from a model and written in a report.
+import big { Integer, Nat }
+import system
+import ./integers { divide_exactly, gcd, is_negative, one }
+
+// It's in lowest terms with a positive denominator, so `==` compares values.
+pub type Fraction { pub readonly numerator: Integer, pub readonly denominator: Integer }
+
+pub fn Fraction.new(numerator: Integer, denominator: Integer) -> Fraction {
+  require not denominator.is_zero()
+  claim result.equals(numerator.value(), denominator.value())
+
+  common = gcd(numerator, denominator)
+  factor = if is_negative(denominator) { common.neg() } else { common }
+  Fraction {
+    numerator: divide_exactly(numerator, factor),
+    denominator: divide_exactly(denominator, factor),
+  }
+}
+
+pub spec fn Fraction.equals(self, numerator: Int, denominator: Int) -> Bool {
+  @denominator.value() != 0 and @numerator.value() * denominator == numerator * @denominator.value()
+}
+
+// Reads a number such as 3, -2.5 or 7/3.
+pub fn Fraction.parse(text: Str) -> Fraction? {
+  unsigned = text.strip_prefix("-") else text.trim_prefix("+")
+  (magnitude, denominator) = try parse_unsigned(unsigned)
+  if denominator.is_zero() { return none }
+  Fraction(if text.starts_with("-") { magnitude.neg() } else { magnitude }, denominator)
+}
+
+// Returns the numerator and the denominator as they're written.
+fn parse_unsigned(text: Str) -> (Integer, Integer)? {
+  if text.cut('/') is (above, some(below)) {
+    return (try parse_digits(above), try parse_digits(below))
+  }
+
+  if text.cut('.') is (whole, some(places)) {
+    return (try parse_digits(whole + places), Integer.from_int(10).pow(places.size))
+  }
+
+  (try parse_digits(text), one)
+}
+
+fn parse_digits(text: Str) -> Integer? {
+  (try Nat.parse_decimal(text, system.no_limit)).to_integer()
+}
+
+pub fn Fraction.is_zero(self) -> Bool { @numerator.is_zero() }
+
+pub fn Fraction.is_negative(self) -> Bool { is_negative(@numerator) }
+
+pub fn Fraction.abs(self) -> Fraction { Fraction { ..self, numerator: @numerator.abs() } }
+
+pub fn Fraction.mul(self, other: Fraction) -> Fraction {
+  Fraction(@numerator.mul(other.numerator), @denominator.mul(other.denominator))
+}
+
+// The numerator when the fraction is written over `denominator`, which is a multiple of its own.
+pub fn Fraction.numerator_over(self, denominator: Integer) -> Integer {
+  claim @equals(result.value(), denominator.value())
+
+  @numerator.mul(divide_exactly(denominator, @denominator))
+}
+
+pub Fraction is Shown {
+  fn text(self) -> Text {
+    if @denominator == one { "{@numerator}" } else { "{@numerator}/{@denominator}" }
+  }
+}
