@@ -1,0 +1,163 @@
+// Reads the text of a model. README.md describes the format.
+import ./fraction { Fraction }
+import ./integers { lcm, one, zero }
+import ./structure {
+  Dimensions, Element, Joint, Member, MemberKind, Structure, Support, axis_names,
+}
+
+// `line_number` is none for a mistake in the model as a whole.
+pub data Mistake { line_number: Int?, message: Text }
+
+type Line { number: Int, words: List<Str> }
+
+// A joint as it's written, before its numbers are put over the common denominator.
+type DraftJoint { name: Text, position: List<Fraction>, loads: List<List<Fraction>> = [] }
+
+type Draft {
+  joints: List<DraftJoint> = [],
+  joint_indexes: Map<Text, Size> = Map(),
+  member_names: Set<Text> = Set(),
+  elements: List<Element> = [],
+}
+
+pub fn parse(text: Str) -> Structure {
+  lines = split_lines(text)
+  var draft = Draft {}
+
+  // The joints are read first, so that any line may name one that's declared below it.
+  for line in lines {
+    if line.words[0] == "joint" { draft.add_joint(line) }
+  }
+
+  for line in lines {
+    match line.words[0] {
+      "joint" => {}
+      "support" => draft.add_support(line)
+      "bar" => draft.add_member(line, :bar)
+      "cable" => draft.add_member(line, :cable)
+      "load" => draft.add_load(line)
+      other => fail line.mistake("expected joint, support, bar, cable or load, but found '{other}'")
+    }
+  }
+
+  draft.finish()
+}
+
+// Leaves out comments, blank lines and a byte-order mark.
+fn split_lines(text: Str) -> List<Line> {
+  var lines = List<Line>()
+  for index, content in text.trim_prefix("\u{FEFF}").lines() {
+    line = Line { number: index + 1, words: content.cut('#').0.words().list() }
+    if line.words.any(word => word.char_list().any(c => c.is_unsafe_to_print())) {
+      fail line.mistake("the line has a control character")
+    }
+
+    if not line.words.is_empty() { lines.push(line) }
+  }
+
+  lines
+}
+
+fn Line.mistake(self, message: Str) -> Mistake { Mistake { line_number: @number, message } }
+
+// Reads the words after the keyword and the name.
+fn Line.numbers(self) -> List<Fraction> {
+  var numbers = List<Fraction>()
+  for word in @words[2..] {
+    number = Fraction.parse(word) else fail @mistake("'{word}' isn't a number like 3, -2.5 or 7/3")
+    numbers.push(number)
+  }
+
+  numbers
+}
+
+fn Draft.find_joint(self, line: Line, name: Str) -> Size {
+  @joint_indexes.get(name) else fail line.mistake("there's no joint named {name}")
+}
+
+// The first joint decides this, so there has to be one.
+fn Draft.dimensions(self) -> Dimensions { @joints[0].position.size }
+
+fn Draft.add_joint(edit self, line: Line) {
+  if line.words.size is not 4..=5 { fail line.mistake("expected: joint NAME X Y [Z]") }
+  name = line.words[1]
+  position = line.numbers()
+  if @joint_indexes.has(name) { fail line.mistake("there's already a joint named {name}") }
+  if not @joints.is_empty() and position.size != @dimensions() {
+    fail line.mistake("expected {@dimensions()} coordinates, as the first joint has")
+  }
+
+  @joint_indexes[name] = @joints.size
+  @joints.push(DraftJoint { name, position })
+}
+
+fn Draft.add_support(edit self, line: Line) {
+  [_, name, ..] = line.words else fail line.mistake("expected: support JOINT [AXIS...]")
+  joint = @find_joint(line, name)
+  all_axes = axis_names[..@dimensions()].map(axis_name => axis_name[..])
+  held_axes = if line.words.size == 2 { all_axes[..] } else { line.words[2..] }
+  for word in held_axes {
+    axis = all_axes.find(word)
+      else fail line.mistake("'{word}' isn't one of the axes {all_axes.join(", ")}")
+
+    support = Element.support(Support { joint, axis })
+    if @elements.has(support) {
+      fail line.mistake("{name} is already supported along {word}")
+    }
+
+    @elements.push(support)
+  }
+}
+
+fn Draft.add_member(edit self, line: Line, kind: MemberKind) {
+  [_, name, from_name, to_name] =
+    line.words else fail line.mistake("expected: {kind.name} NAME JOINT JOINT")
+
+  from = @find_joint(line, from_name)
+  to = @find_joint(line, to_name)
+  if @member_names.has(name) { fail line.mistake("there's already a member named {name}") }
+  if @joints[from].position == @joints[to].position {
+    fail line.mistake("{name} has no length, since its ends are at the same point")
+  }
+
+  @member_names.add(name)
+  @elements.push(:member(Member { name, kind, from, to }))
+}
+
+fn Draft.add_load(edit self, line: Line) {
+  [_, name, _, ..] = line.words else fail line.mistake("expected: load JOINT X Y [Z]")
+  joint = @find_joint(line, name)
+  load = line.numbers()
+  if load.size != @dimensions() {
+    fail line.mistake("expected {@dimensions()} numbers, one for each axis")
+  }
+
+  @joints[joint].loads.push(load)
+}
+
+fn Draft.finish(self) -> Structure {
+  if @joints.is_empty() {
+    fail Mistake { line_number: none, message: "the model has no joints" }
+  }
+
+  var denominator = one
+  for joint in @joints {
+    for number in joint.position + joint.loads.flat_map(load => load) {
+      denominator = lcm(denominator, number.denominator)
+    }
+  }
+
+  joints = @joints.map(joint => {
+    var total = List.filled(@dimensions(), zero)
+    for load in joint.loads {
+      for axis, part in load {
+        total[axis] = total[axis].add(part.numerator_over(denominator))
+      }
+    }
+
+    position = joint.position.map(coordinate => coordinate.numerator_over(denominator))
+    Joint { name: joint.name, position, load: total }
+  })
+
+  Structure { dimensions: @dimensions(), denominator, joints, elements: @elements }
+}

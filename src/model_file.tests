@@ -1,0 +1,59 @@
+import big { Integer }
+
+fn numbers(values: [Int]) -> List<Integer> { values.map(value => Integer.from_int(value)) }
+
+test "numbers share one denominator, and a joint's loads add up" {
+  model = parse("joint A 1/2 -3\nload A 0.2 1\nload A 1/3 -1")
+  expect model.denominator == Integer.from_int(30)
+  expect model.joints == [Joint { name: "A", position: numbers([15, -90]), load: numbers([16, 0]) }]
+}
+
+test "a support holds the axes that it names, or else all of them" {
+  model = parse("joint A 0 0 0\njoint B 1 0 0\nsupport A\nsupport B z")
+  held = [(0, 0), (0, 1), (0, 2), (1, 2)]
+  expect model.elements == held.map(((joint, axis)) => Element.support(Support { joint, axis }))
+}
+
+test "lines may come in any order, with comments, tabs, CR LF and a byte-order mark" {
+  model = parse("\u{FEFF}cable\tstay B A # old\r\n\r\n# joints\r\n joint A 0 0\r\njoint B 1 0")
+  expect model.elements == [:member(Member { name: "stay", kind: :cable, from: 1, to: 0 })]
+}
+
+fn mistake_in(text: Str) -> Mistake? {
+  _ = parse(text) catch mistake { return mistake }
+  none
+}
+
+test "each mistake is explained, with its line" {
+  (line, message) = each(
+    ("beam b A B", "expected joint, support, bar, cable or load, but found 'beam'"),
+    ("joint C 1", "expected: joint NAME X Y [Z]"),
+    ("joint C 1 2 3", "expected 2 coordinates, as the first joint has"),
+    ("joint C 1 1/0", "'1/0' isn't a number like 3, -2.5 or 7/3"),
+    ("joint A 5 5", "there's already a joint named A"),
+    ("joint \u{1B}C 5 5", "the line has a control character"),
+    ("support", "expected: support JOINT [AXIS...]"),
+    ("support C", "there's no joint named C"),
+    ("support A z", "'z' isn't one of the axes x, y"),
+    ("support A y y", "A is already supported along y"),
+    ("cable A B", "expected: cable NAME JOINT JOINT"),
+    ("cable tie A B", "there's already a member named tie"),
+    ("bar b A C", "there's no joint named C"),
+    ("bar b A A", "b has no length, since its ends are at the same point"),
+    ("bar b B C\njoint C 2/2 0.0", "b has no length, since its ends are at the same point"),
+    ("load A", "expected: load JOINT X Y [Z]"),
+    ("load A 1 2 3", "expected 2 numbers, one for each axis"),
+  )
+
+  text = "joint A 0 0\njoint B 1 0\nbar tie A B\n{line}"
+  expect mistake_in(text) == Mistake { line_number: 4, message }
+}
+
+expect parse("# nothing yet") fails Mistake { line_number: none, .. }
+
+test "damaged text is read or refused, and never panics" (position: u8, new_byte: u8?) {
+  var text = copy "joint A 0 0\njoint B 1/2 2.5\nsupport A x\nbar b A B\nload B 0 -1".bytes
+  index = Int(position) % text.size
+  if new_byte is some(byte) { text[index] = byte } else { text.truncate(index) }
+  _ = parse(text.utf8_lossy()) catch _ {}
+}
