@@ -1,5 +1,7 @@
 // A pin-jointed structure, in a plane or in space.
 import big { Integer }
+import ./equations { AnyForces, Equations }
+import ./vectors { Sparse, entry, values }
 
 pub const axis_names: List<Text> = ["x", "y", "z"]
 
@@ -22,4 +24,111 @@ pub data Structure {
   denominator: Integer,  // Every coordinate and load shares it, so the equations are in integers.
   joints: List<Joint>,
   elements: List<Element>,
+}
+
+// The equations and motions go joint by joint, with a row for each axis.
+pub fn Structure.row_count(self) -> Size { @joints.size * @dimensions }
+
+// The forces at each joint add up to zero along each axis.
+pub spec fn Structure.joints_balance(self, forces: AnyForces) -> Bool {
+  every joint in 0..@joints.size {
+    every axis in 0..@dimensions {
+      @force_on(joint, axis, forces.numerators)
+          + forces.denominator * entry(values(@joints[joint].load), axis)
+        == 0
+    }
+  }
+}
+
+spec fn Structure.force_on(self, joint: Int, axis: Int, unknowns: [Int]) -> Int {
+  range_list(0, @elements.size).sum(k => @pull(k, joint, axis) * entry(unknowns, k))
+}
+
+// The force on a joint from one unit of an element's unknown, over the structure's denominator.
+// A member in tension pulls each of its ends toward the other.
+spec fn Structure.pull(self, element: Int, joint: Int, axis: Int) -> Int {
+  match @elements.get(element) {
+    some(:member(member)) if member.from == joint => @offset(joint, member.to, axis)
+    some(:member(member)) if member.to == joint => @offset(joint, member.from, axis)
+    some(:support(held)) if held.joint == joint and held.axis == axis => @denominator.value()
+    else => 0
+  }
+}
+
+spec fn Structure.offset(self, from: Int, to: Int, axis: Int) -> Int {
+  @coordinate(to, axis) - @coordinate(from, axis)
+}
+
+spec fn Structure.coordinate(self, joint: Int, axis: Int) -> Int {
+  if @joints.get(joint) is some(found) { entry(values(found.position), axis) } else { 0 }
+}
+
+pub fn Structure.equations(self) -> Equations {
+  claim result.columns.size == @elements.size
+  claim every forces: AnyForces { result.is_balanced_by(forces) == @joints_balance(forces) }
+
+  columns = List.filled_by(@elements.size, element => Sparse(@column(element)))
+  loads = List.filled_by(@row_count(), row => @joints[row / @dimensions].load[row % @dimensions])
+  equations = Equations(columns, loads)
+  prove every forces: AnyForces { equations.is_balanced_by(forces) == @joints_balance(forces) } by {
+    @rows_match_joints(equations, forces)
+  }
+
+  equations
+}
+
+fn Structure.column(self, element: Size) -> List<Integer> {
+  claim result.size == @joints.size * @dimensions
+  claim every row, coefficient in result {
+    coefficient.value() == @pull(element, row / @dimensions, row % @dimensions)
+  }
+
+  List.filled_by(@row_count(), row => @coefficient(element, row / @dimensions, row % @dimensions))
+}
+
+fn Structure.coefficient(self, element: Size, joint: Size, axis: Size) -> Integer {
+  claim result.value() == @pull(element, joint, axis)
+
+  match @elements[element] {
+    :member(member) if member.from == joint => @span(member, axis)
+    :member(member) if member.to == joint => @span(member, axis).neg()
+    :support(support) if support == Support { joint, axis } => @denominator
+    else => Integer.from_int(0)
+  }
+}
+
+fn Structure.span(self, member: Member, axis: Size) -> Integer {
+  @joints[member.to].position[axis].sub(@joints[member.from].position[axis])
+}
+
+proof fn Structure.rows_match_joints(self, equations: Equations, forces: AnyForces) {
+  require equations.rows.size == @joints.size * @dimensions
+  require equations.columns.size == @elements.size
+  require every k, column in equations.columns {
+    every row, coefficient in column.entries {
+      coefficient.value() == @pull(k, row / @dimensions, row % @dimensions)
+    }
+  }
+
+  require every row in 0..equations.rows.size {
+    equations.load(row) == entry(values(@joints[row / @dimensions].load), row % @dimensions)
+  }
+
+  claim equations.is_balanced_by(forces) == @joints_balance(forces)
+
+  unknowns = forces.numerators
+  prove every row in 0..equations.rows.size {
+    equations.net_force(row, unknowns) == @force_on(row / @dimensions, row % @dimensions, unknowns)
+  }
+
+  prove every joint in 0..@joints.size {
+    every axis in 0..@dimensions {
+      row = joint * @dimensions + axis
+      0 <= row < equations.rows.size
+        and equations.net_force(row, unknowns) == @force_on(joint, axis, unknowns)
+        and equations.load(row) == entry(values(@joints[joint].load), axis)
+    }
+  } by {
+    cases @dimensions
+  }
 }

@@ -1,0 +1,59 @@
+// Vectors of integers, and dot products that skip the zeros.
+import big { Integer }
+
+pub spec fn values(numbers: [Integer]) -> [Int] { numbers.map(number => number.value()) }
+
+pub spec fn entry(vector: [Int], index: Int) -> Int { vector.get(index) else 0 }
+
+pub spec fn dot(a: [Int], b: [Int]) -> Int {
+  range_list(0, a.size).sum(index => entry(a, index) * entry(b, index))
+}
+
+// A vector that knows where its few nonzero entries are.
+pub type Sparse { pub readonly entries: List<Integer>, nonzero: List<Size> }
+  claim @nonzero == nonzero_below(values(@entries), @entries.size)
+
+spec fn nonzero_below(vector: [Int], end: Int) -> [Int] {
+  range_list(0, end).filter(index => entry(vector, index) != 0)
+}
+
+pub fn Sparse.new(take entries: List<Integer>) -> Sparse {
+  claim result.entries == entries
+
+  var nonzero = List<Size>()
+  for index, number in entries {
+    invariant nonzero == nonzero_below(values(entries), index)
+
+    if not number.is_zero() { nonzero.push(index) }
+  }
+
+  Sparse { entries, nonzero }
+}
+
+pub fn Sparse.dot(self, other: [Integer]) -> Integer {
+  require other.size == @entries.size
+  claim result.value() == dot(values(@entries), values(other))
+
+  spec a = values(@entries)
+  spec b = values(other)
+  var total = Integer.from_int(0)
+  for done, index in @nonzero {
+    invariant total.value() == @nonzero[..done].sum(i => entry(a, i) * entry(b, i))
+
+    if not other[index].is_zero() { total = total.add(@entries[index].mul(other[index])) }
+  }
+
+  proof zeros_add_nothing(a, b, a.size)
+  total
+}
+
+proof fn zeros_add_nothing(a: [Int], b: [Int], end: Int) {
+  require end >= 0
+  claim nonzero_below(a, end).sum(i => entry(a, i) * entry(b, i))
+    == range_list(0, end).sum(i => entry(a, i) * entry(b, i))
+}
+
+test "a dot product counts every nonzero pair" {
+  sparse = Sparse([2, 0, -3, 5].map(n => Integer.from_int(n)))
+  expect sparse.dot([7, 9, 1, 0].map(n => Integer.from_int(n))).to_int() == 11
+}
