@@ -1,6 +1,5 @@
 import big { Integer }
-
-fn numbers(values: [Int]) -> List<Integer> { values.map(value => Integer.from_int(value)) }
+import ./samples { numbers }
 
 test "numbers share one denominator, and a joint's loads add up" {
   model = parse("joint A 1/2 -3\nload A 0.2 1\nload A 1/3 -1")

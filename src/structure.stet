@@ -1,6 +1,7 @@
 // A pin-jointed structure, in a plane or in space.
 import big { Integer }
 import ./equations { AnyForces, Equations }
+import ./statics { Case, Role }
 import ./vectors { Sparse, entry, values }
 
 pub const axis_names: List<Text> = ["x", "y", "z"]
@@ -29,8 +30,15 @@ pub data Structure {
 // The equations and motions go joint by joint, with a row for each axis.
 pub fn Structure.row_count(self) -> Size { @joints.size * @dimensions }
 
+// The joints balance, and no cable pushes.
+pub spec fn Structure.is_held_by(self, forces: AnyForces) -> Bool {
+  forces.denominator > 0 and @joints_balance(forces) and every k, element in @elements {
+    if element is :member(Member { kind: :cable, .. }) { entry(forces.numerators, k) >= 0 }
+  }
+}
+
 // The forces at each joint add up to zero along each axis.
-pub spec fn Structure.joints_balance(self, forces: AnyForces) -> Bool {
+spec fn Structure.joints_balance(self, forces: AnyForces) -> Bool {
   every joint in 0..@joints.size {
     every axis in 0..@dimensions {
       @force_on(joint, axis, forces.numerators)
@@ -63,7 +71,18 @@ spec fn Structure.coordinate(self, joint: Int, axis: Int) -> Int {
   if @joints.get(joint) is some(found) { entry(values(found.position), axis) } else { 0 }
 }
 
-pub fn Structure.equations(self) -> Equations {
+pub fn Element.is_cable(self) -> Bool { self is :member(member) and member.kind is :cable }
+
+// The case in which every member is in place.
+pub fn Structure.whole_case(self) -> Case {
+  claim result.roles.size == @elements.size and not result.roles.has(:absent)
+  claim every forces: AnyForces { result.is_held_by(forces) == @is_held_by(forces) }
+
+  roles = @elements.map(element => if element.is_cable() { Role.pull_only } else { Role.two_way })
+  Case { equations: Frozen.of(@equations()), roles }
+}
+
+fn Structure.equations(self) -> Equations {
   claim result.columns.size == @elements.size
   claim every forces: AnyForces { result.is_balanced_by(forces) == @joints_balance(forces) }
 

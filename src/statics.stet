@@ -1,0 +1,98 @@
+// One case of a structure, which may have a member taken out: which forces can hold it, and which
+// motions nothing resists. Each definition has an exact test that the program can run.
+import big { Integer }
+import ./equations { AnyForces, Equations }
+import ./integers { is_negative, is_positive }
+import ./vectors { entry, values }
+
+// What an element can do. Bars and supports act both ways, and cables only pull.
+pub type Role = two_way | pull_only | absent
+
+pub data Case { equations: Frozen<Equations>, roles: List<Role> }
+  where roles.size == equations.columns.size
+
+// A value for each element's unknown.
+pub data Forces { numerators: List<Integer>, denominator: Integer }
+
+// A small displacement for each row of the equations. Only the proportions matter.
+pub type Motion = List<Integer>
+
+pub spec fn Forces.value(self) -> AnyForces {
+  AnyForces { numerators: values(@numerators), denominator: @denominator.value() }
+}
+
+spec fn Role.can_carry(self, force: Int) -> Bool {
+  match self {
+    :two_way => true
+    :pull_only => force >= 0
+    :absent => force == 0
+  }
+}
+
+// A cable's ends may come closer together, which is when it does positive work.
+spec fn Role.gives_way(self, work: Int) -> Bool {
+  match self {
+    :two_way => work == 0
+    :pull_only => work >= 0
+    :absent => true
+  }
+}
+
+pub spec fn Case.is_held_by(self, forces: AnyForces) -> Bool {
+  forces.denominator > 0
+    and @equations.is_balanced_by(forces)
+    and every k, role in @roles { role.can_carry(entry(forces.numerators, k)) }
+}
+
+// No element resists the motion, and it doesn't have to lift the loads.
+pub spec fn Case.is_free(self, motion: [Int]) -> Bool {
+  @equations.load_work(motion) >= 0
+    and every k, role in @roles { role.gives_way(@equations.work(k, motion)) }
+}
+
+pub fn Case.check_held_by(self, forces: Forces) -> Bool {
+  claim result == @is_held_by(forces.value())
+
+  if not is_positive(forces.denominator) { return false }
+  for i, row in @equations.rows {
+    load = @equations.loads.entries[i].mul(forces.denominator)
+    if not row.dot(forces.numerators).add(load).is_zero() { return false }
+  }
+
+  for k, role in @roles {
+    if role is :pull_only and is_negative(forces.numerators[k]) { return false }
+    if role is :absent and not forces.numerators[k].is_zero() { return false }
+  }
+
+  true
+}
+
+pub fn Case.check_free(self, motion: Motion) -> Bool {
+  claim result == @is_free(values(motion))
+
+  for k, role in @roles {
+    work = @equations.columns[k].dot(motion)
+    if role is :two_way and not work.is_zero() { return false }
+    if role is :pull_only and is_negative(work) { return false }
+  }
+
+  not is_negative(@equations.loads.dot(motion))
+}
+
+// If any forces hold a case, its loads drive no free motion, and a cable that such a motion
+// slackens carries nothing.
+pub proof fn Case.free_motion_does_no_work(self, forces: AnyForces, motion: [Int]) {
+  require @is_held_by(forces), @is_free(motion)
+  claim @equations.load_work(motion) == 0
+  claim every k in 0..@roles.size {
+    entry(forces.numerators, k) * @equations.work(k, motion) == 0
+  }
+
+  elements = range_list(0, @roles.size)
+  terms = elements.map(k => entry(forces.numerators, k) * @equations.work(k, motion))
+  @equations.virtual_work(forces, motion)
+  prove every term in terms { term >= 0 }
+  prove terms.sum() == @equations.total_work(forces.numerators, motion)
+  prove terms.sum() == 0
+  prove every k in 0..@roles.size { terms[k] == 0 }
+}
