@@ -1,7 +1,9 @@
 // Models and helpers that several modules' tests share.
 import big { Integer }
+import random
 import ./model_file
 import ./statics { Case }
+import ./structure { axis_names }
 
 // A weight that hangs from two cables.
 pub const hanger = """
@@ -18,3 +20,35 @@ pub const hanger = """
 pub fn numbers(values: [Int]) -> List<Integer> { values.map(value => Integer.from_int(value)) }
 
 pub fn whole_case(model: Str) -> Case { model_file.parse(model).whole_case() }
+
+// A model on a small grid, where joints often line up and forces often cancel.
+pub fn random_model(seed: u64) -> Text {
+  var rng = random.new(seed)
+  axes = axis_names[..2 + rng.below(2)]
+  joint_count = 1 + rng.below(6)
+  var model = "", positions = List<Text>()
+  for joint in 0..joint_count {
+    positions.push(random_vector(edit rng, axes.size))
+    model += "joint J{joint} {positions[joint]}\n"
+    if rng.below(3) == 0 {
+      model += "load J{joint} {random_vector(edit rng, axes.size)}\n"
+    }
+
+    is_pinned = rng.below(2) == 0
+    for axis in axes {
+      if is_pinned or rng.below(5) == 0 { model += "support J{joint} {axis}\n" }
+    }
+  }
+
+  for member in 0..rng.below(4 * joint_count) {
+    (from, to) = (rng.below(joint_count), rng.below(joint_count))
+    kind = if rng.below(3) == 0 { "bar" } else { "cable" }
+    if positions[from] != positions[to] { model += "{kind} m{member} J{from} J{to}\n" }
+  }
+
+  model
+}
+
+fn random_vector(edit rng: random.Rng, size: Size) -> Text {
+  List.filled_by(size, _ => "{rng.below(4) - 1}/2").join(" ")
+}
