@@ -1,7 +1,7 @@
 // Exact fractions of any size, as they're read from a model and written in a report.
 import big { Integer, Nat }
 import system
-import ./integers { divide_exactly, gcd, is_negative, one }
+import ./integers { divide_exactly, gcd, is_negative, lcm, one }
 
 // It's in lowest terms with a positive denominator, so `==` compares values.
 pub type Fraction { pub readonly numerator: Integer, pub readonly denominator: Integer }
@@ -55,6 +55,12 @@ pub fn Fraction.abs(self) -> Fraction { Fraction { ..self, numerator: @numerator
 
 pub fn Fraction.mul(self, other: Fraction) -> Fraction {
   Fraction(@numerator.mul(other.numerator), @denominator.mul(other.denominator))
+}
+
+pub fn common_denominator(numbers: [Fraction]) -> Integer {
+  var common = one
+  for number in numbers { common = lcm(common, number.denominator) }
+  common
 }
 
 // The numerator when the fraction is written over `denominator`, which is a multiple of its own.

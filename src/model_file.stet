@@ -1,6 +1,6 @@
 // Reads the text of a model. README.md describes the format.
-import ./fraction { Fraction }
-import ./integers { lcm, one, zero }
+import ./fraction { Fraction, common_denominator }
+import ./integers { zero }
 import ./structure {
   Dimensions, Element, Joint, Member, MemberKind, Structure, Support, axis_names,
 }
@@ -140,13 +140,8 @@ fn Draft.finish(self) -> Structure {
     fail Mistake { line_number: none, message: "the model has no joints" }
   }
 
-  var denominator = one
-  for joint in @joints {
-    for number in joint.position + joint.loads.flat_map(load => load) {
-      denominator = lcm(denominator, number.denominator)
-    }
-  }
-
+  numbers = @joints.flat_map(joint => joint.position + joint.loads.flat_map(load => load))
+  denominator = common_denominator(numbers)
   joints = @joints.map(joint => {
     var total = List.filled(@dimensions(), zero)
     for load in joint.loads {

@@ -2,6 +2,7 @@
 import big { Integer }
 import ./integers { divide_exactly, gcd, is_negative, one, zero }
 import ./statics { Case, Motion, Role }
+import ./vectors { indexes_where }
 
 // A sum of the joints' equations, each weighted by an entry of `motion`. It says that the unknowns
 // times `work`, plus `load_work`, add up to zero. So whatever a row shows, its motion is evidence
@@ -42,11 +43,29 @@ pub fn Tableau.new(case: Case) -> Tableau {
   tableau
 }
 
+pub fn Tableau.cables(self) -> List<Size> { indexes_where(@roles, role => role is :pull_only) }
+
+// The elements that are present, but that no row is solved for.
+pub fn Tableau.redundant_elements(self) -> List<Size> {
+  basics = Set.of(@rows.filter_map(row => row.basic))
+  indexes_where(@roles, role => role is not :absent).filter(element => not basics.has(element))
+}
+
+// The rows that are solved for cables, in the order of those cables.
+pub fn Tableau.cable_rows(self) -> List<Size> {
+  var row_of = List<Size?>.filled(@roles.size, none)
+  for i, row in @rows {
+    if row.basic is some(basic) { row_of[basic] = i }
+  }
+
+  @cables().filter_map(cable => row_of[cable])
+}
+
+pub fn Tableau.unsolved_rows(self) -> List<Size> { indexes_where(@rows, row => row.basic is none) }
+
 fn Tableau.sparsest_unsolved_row(self, element: Size) -> Size? {
-  List
-    .filled_by(@rows.size, i => Size(i))
-    .filter(i => @rows[i].basic is none and not @rows[i].work[element].is_zero())
-    .min_by(i => @rows[i].work.count(work => not work.is_zero()))
+  candidates = @unsolved_rows().filter(i => not @rows[i].work[element].is_zero())
+  candidates.min_by(i => @rows[i].work.count(work => not work.is_zero()))
 }
 
 // Solves a row for an element, and eliminates that element from the other rows.

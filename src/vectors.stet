@@ -9,6 +9,15 @@ pub spec fn dot(a: [Int], b: [Int]) -> Int {
   range_list(0, a.size).sum(index => entry(a, index) * entry(b, index))
 }
 
+pub fn indexes_where<T>(items: [T], is_wanted: fn(T) -> Bool) -> List<Size> {
+  var indexes = List<Size>()
+  for index, item in items {
+    if is_wanted(item) { indexes.push(index) }
+  }
+
+  indexes
+}
+
 // A vector that knows where its few nonzero entries are.
 pub type Sparse { pub readonly entries: List<Integer>, nonzero: List<Size> }
   claim @nonzero == nonzero_below(values(@entries), @entries.size)

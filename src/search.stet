@@ -1,0 +1,120 @@
+// Looks for forces that hold a case, or for a motion that shows that there are none. Nothing here
+// is trusted, since the outcome module checks the evidence against the original equations.
+import big { Integer }
+import ./fraction { Fraction, common_denominator }
+import ./integers { is_negative, is_positive, one, zero }
+import ./statics { Forces, Motion }
+import ./tableau { Row, Tableau }
+
+pub type Evidence =
+  | collapse(Motion)  // A free motion that the loads drive.
+  | equilibrium(Equilibrium)
+
+pub data Equilibrium {
+  taut: Forces,                   // Every cable that can be in tension is.
+  mechanisms: List<Motion>,       // A basis of the motions in which every member keeps its length.
+  one_way_motions: List<Motion>,  // Between them, they slacken each cable that can't be in tension.
+}
+
+// A free motion in which the loads do no work, so the cables that it slackens can't carry anything.
+type Slackening { row: Row, cables: List<Size> }
+
+pub fn find_evidence(take tableau: Tableau) -> Evidence {
+  mechanisms = tableau.unsolved_rows().map(i => tableau.rows[i].motion)
+  var slackenings = List<Slackening>()
+  loop {
+    var row = find_obstacle(edit tableau) else break
+    undo_stretching(edit row, slackenings)
+    if is_positive(row.load_work) { return :collapse(row.motion) }
+
+    cables = tableau.cables().filter(cable => is_positive(row.work[cable]))
+    for cable in cables { tableau.remove(cable) }
+    slackenings.push(Slackening { row, cables })
+  }
+
+  :equilibrium(Equilibrium {
+    taut: taut_forces(tableau),
+    mechanisms,
+    one_way_motions: slackenings.map(slackening => slackening.row.motion),
+  })
+}
+
+// Pivots until a small enough tension in each redundant cable puts every cable in tension. If that
+// can't be done, it returns a row whose motion is free, and is driven by the loads or slackens a
+// cable. It always picks the first cable that will do, which is Bland's rule against cycling.
+pub fn find_obstacle(edit tableau: Tableau) -> Row? {
+  for i in tableau.unsolved_rows() {
+    if tableau.rows[i].load_work.is_zero() { continue }
+    var driven = copy tableau.rows[i]
+    if is_negative(driven.load_work) { driven.negate() }
+    return driven
+  }
+
+  cables = tableau.cables()
+  loop {
+    at = try tableau.cable_rows().first_where(i => not is_taut(tableau.rows[i], cables))
+    entering = cables.first_where(cable => is_negative(tableau.rows[at].work[cable]))
+      else return tableau.rows[at]
+
+    tableau.pivot(at, entering)
+  }
+}
+
+// Whether the row's own cable carries at least as much as each redundant one, if that's very
+// little.
+fn is_taut(row: Row, cables: [Size]) -> Bool {
+  if row.load_work.is_zero() {
+    not is_positive(total_work(row, cables))
+  } else {
+    is_negative(row.load_work)
+  }
+}
+
+fn total_work(row: Row, elements: [Size]) -> Integer {
+  var total = zero
+  for element in elements { total = total.add(row.work[element]) }
+  total
+}
+
+// A slack cable leaves the tableau, but it's still in the structure. If a later motion stretches
+// one, this adds just enough of the motion that slackened it.
+fn undo_stretching(edit row: Row, slackenings: [Slackening]) {
+  for earlier in slackenings {
+    for cable in earlier.cables {
+      if is_negative(row.work[cable]) { row.eliminate(cable, earlier.row) }
+    }
+  }
+}
+
+// Gives each redundant cable so little tension that it can't outweigh the loads in any other cable.
+fn taut_forces(tableau: Tableau) -> Forces {
+  cables = tableau.redundant_elements().filter(element => tableau.roles[element] is :pull_only)
+  var load_factor = one
+  for i in tableau.cable_rows() {
+    load_factor = load_factor.add(total_work(tableau.rows[i], cables).abs())
+  }
+
+  (numerators, unit) = back_substitute(tableau, cables, load_factor)
+  Forces { numerators, denominator: unit.mul(load_factor) }
+}
+
+// Solves for the basic elements, given `load_factor` times the loads, 1 in the `chosen` redundant
+// elements and 0 in the others. Returns the numerators and their denominator.
+fn back_substitute(
+  tableau: Tableau,
+  chosen: [Size],
+  load_factor: Integer,
+) -> (List<Integer>, Integer) {
+  var unknowns = List.filled(tableau.roles.size, Fraction(zero, one))
+  for element in chosen { unknowns[element] = Fraction(one, one) }
+  for row in tableau.rows {
+    basic = row.basic else continue
+    other_work = total_work(row, chosen).add(row.load_work.mul(load_factor))
+    if not other_work.is_zero() {
+      unknowns[basic] = Fraction(other_work.neg(), row.work[basic])
+    }
+  }
+
+  denominator = common_denominator(unknowns)
+  (unknowns.map(unknown => unknown.numerator_over(denominator)), denominator)
+}
