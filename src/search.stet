@@ -11,9 +11,10 @@ pub type Evidence =
   | equilibrium(Equilibrium)
 
 pub data Equilibrium {
-  taut: Forces,                   // Every cable that can be in tension is.
-  mechanisms: List<Motion>,       // A basis of the motions in which every member keeps its length.
+  taut: Forces,  // Every cable that can be in tension is.
+  mechanisms: List<Motion>,  // A basis of the motions in which every member keeps its length.
   one_way_motions: List<Motion>,  // Between them, they slacken each cable that can't be in tension.
+  restraints: List<List<Integer>>,  // If nothing can move, forces that act on each row alone.
 }
 
 // A free motion in which the loads do no work, so the cables that it slackens can't carry anything.
@@ -36,6 +37,7 @@ pub fn find_evidence(take tableau: Tableau) -> Evidence {
     taut: taut_forces(tableau),
     mechanisms,
     one_way_motions: slackenings.map(slackening => slackening.row.motion),
+    restraints: restraints(tableau),
   })
 }
 
@@ -117,4 +119,22 @@ fn back_substitute(
 
   denominator = common_denominator(unknowns)
   (unknowns.map(unknown => unknown.numerator_over(denominator)), denominator)
+}
+
+// If every row is solved, their motions make up the inverse of the basic elements' columns.
+fn restraints(tableau: Tableau) -> List<List<Integer>> {
+  basics = tableau.rows.filter_map(row => row.basic)
+  if basics.size < tableau.rows.size { return [] }
+
+  scales = List.filled_by(basics.size, i => Fraction(one, tableau.rows[i].work[basics[i]]))
+  denominator = common_denominator(scales)
+  var found = List.filled(basics.size, List.filled(tableau.roles.size, zero))
+  for i, basic in basics {
+    scale = scales[i].numerator_over(denominator)
+    for j, displacement in tableau.rows[i].motion {
+      if not displacement.is_zero() { found[j][basic] = displacement.mul(scale) }
+    }
+  }
+
+  found
 }

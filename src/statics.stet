@@ -50,6 +50,18 @@ pub spec fn Case.is_free(self, motion: [Int]) -> Bool {
     and every k, role in @roles { role.gives_way(@equations.work(k, motion)) }
 }
 
+pub spec data AnyMotion { displacements: List<Int> }
+
+pub spec fn Case.is_rigid(self) -> Bool {
+  every row in 0..@equations.rows.size { @never_moves(row) }
+}
+
+pub spec fn Case.never_moves(self, row: Int) -> Bool {
+  every motion: AnyMotion {
+    if @is_free(motion.displacements) { entry(motion.displacements, row) == 0 }
+  }
+}
+
 pub fn Case.check_held_by(self, forces: Forces) -> Bool {
   claim result == @is_held_by(forces.value())
 
@@ -68,6 +80,7 @@ pub fn Case.check_held_by(self, forces: Forces) -> Bool {
 }
 
 pub fn Case.check_free(self, motion: Motion) -> Bool {
+  require motion.size == @equations.rows.size
   claim result == @is_free(values(motion))
 
   for k, role in @roles {

@@ -1,0 +1,87 @@
+// What's reported about a case. It's made only from evidence that passes an exact check.
+import ./equations { AnyForces }
+import ./held_case { HeldCase }
+import ./integers { is_positive }
+import ./search { Equilibrium, Evidence }
+import ./statics { Case, Motion }
+import ./vectors { indexes_where, values }
+
+pub type Outcome =
+  | falls(FreeMotion)  // The loads drive this motion.
+  | balances(Solution)
+
+// The members that aren't `slackened` keep their lengths.
+pub data FreeMotion { displacements: Motion, slackened: List<Size> }
+
+pub data Solution { motions: List<FreeMotion> }
+
+pub type Verdict = stands | movable | falls
+
+pub fn Outcome.verdict(self) -> Verdict {
+  match self {
+    :falls(_) => :falls
+    :balances(solution) => if solution.motions.is_empty() { :stands } else { :movable }
+  }
+}
+
+pub spec fn Outcome.is_true_of(self, case: Case) -> Bool {
+  match self {
+    :falls(motion) => motion.is_true_of(case)
+      and every forces: AnyForces { not case.is_held_by(forces) }
+    :balances(solution) => solution.is_true_of(case)
+  }
+}
+
+spec fn FreeMotion.is_true_of(self, case: Case) -> Bool {
+  case.is_free(values(@displacements))
+    and @displacements.size == case.equations.rows.size
+    and any displacement in @displacements { displacement.value() != 0 }
+}
+
+spec fn Solution.is_true_of(self, case: Case) -> Bool {
+  (any forces: AnyForces { case.is_held_by(forces) })
+    and (every motion in @motions { motion.is_true_of(case) })
+    and (@motions.size > 0 or case.is_rigid())
+}
+
+// Panics if the evidence is wrong, so that a bug in the search can't give a wrong answer.
+pub fn confirm(case: Case, evidence: Evidence) -> Outcome {
+  claim result.is_true_of(case)
+
+  match evidence {
+    :collapse(motion) => :falls(confirm_collapse(case, motion))
+    :equilibrium(found) => :balances(confirm_equilibrium(case, found))
+  }
+}
+
+fn confirm_collapse(case: Case, motion: Motion) -> FreeMotion {
+  claim result.is_true_of(case)
+  claim every forces: AnyForces { not case.is_held_by(forces) }
+
+  free = confirm_motion(case, motion)
+  if not is_positive(case.equations.loads.dot(motion)) { panic("the loads drive a collapse") }
+  prove every forces: AnyForces { not case.is_held_by(forces) } by {
+    if case.is_held_by(forces) { case.free_motion_does_no_work(forces, values(motion)) }
+  }
+
+  free
+}
+
+fn confirm_motion(case: Case, motion: Motion) -> FreeMotion {
+  claim result.is_true_of(case) and result.displacements == motion
+
+  if motion.all(displacement => displacement.is_zero()) { panic("a motion moves some joint") }
+  if not case.check_free(motion) { panic("nothing resists a motion that was found") }
+  cables = indexes_where(case.roles, role => role is :pull_only)
+  slackened = cables.filter(cable => is_positive(case.equations.columns[cable].dot(motion)))
+  FreeMotion { displacements: motion, slackened }
+}
+
+fn confirm_equilibrium(case: Case, found: Equilibrium) -> Solution {
+  claim result.is_true_of(case)
+
+  held = HeldCase(case, found.taut, found.one_way_motions)
+  motions = (found.mechanisms + found.one_way_motions).map(motion => confirm_motion(case, motion))
+  if motions.is_empty() { held.confirm_rigid(found.restraints) }
+  Solution { motions }
+}

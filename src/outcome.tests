@@ -1,0 +1,70 @@
+import sim
+import tasks
+import ./samples { hanger, numbers, random_model, whole_case }
+import ./search { find_evidence }
+import ./tableau { Tableau }
+
+fn solved(model: Str) -> Outcome {
+  case = whole_case(model)
+  confirm(case, find_evidence(Tableau(case)))
+}
+
+fn solution_of(model: Str) -> Solution {
+  :balances(solution) = solved(model) else panic("it should balance")
+  solution
+}
+
+fn equilibrium_of(model: Str) -> Equilibrium {
+  :equilibrium(found) = find_evidence(Tableau(whole_case(model))) else panic("it should balance")
+  found
+}
+
+fn is_refused(model: Str, evidence: Evidence) -> Bool {
+  _ = tasks.isolated(() => confirm(whole_case(model), evidence).verdict()) catch _ { return true }
+  false
+}
+
+// Two members in a straight line, between two pins.
+fn in_line(kind: Str) -> Text {
+  "joint A 0 0\njoint B 1 0\njoint C 3 0\n{kind} ab A B\n{kind} bc B C\nsupport A\nsupport C\n"
+}
+
+expect solved(hanger).verdict() == :stands
+expect solved("{hanger}\nload C 0 9").verdict() == :falls
+expect solved("joint A 0 0\nsupport A").verdict() == :stands
+expect solution_of("joint A 0 0 0").motions.size == 3
+
+test "bars in line hide a mechanism, though there are as many unknowns as equations" {
+  sideways = FreeMotion { displacements: numbers([0, 0, 0, 1, 0, 0]), slackened: [] }
+  expect solution_of(in_line("bar")).motions == [sideways]
+  expect solved(in_line("bar") + "load B 0 1/1000000000000000000000000") == :falls(sideways)
+}
+
+test "cables that nothing pulls on hold nothing still" {
+  motions = solution_of("{hanger}\nload C 0 8").motions
+  expect motions.map(motion => motion.slackened) == [[0], [1]]
+}
+
+test "a cable that's exactly slack is the boundary between standing and falling" {
+  expect solved("{hanger}\nload C 5.99999999999999999999 0").verdict() == :stands
+  expect solved("{hanger}\nload C 6 0").verdict() == :movable
+  expect solved("{hanger}\nload C 6.00000000000000000001 0").verdict() == :falls
+}
+
+test "false evidence for a verdict is refused" {
+  sim.allow_panics(4)
+  expect not is_refused(hanger, :equilibrium(equilibrium_of(hanger)))
+  expect is_refused(hanger, :collapse(numbers([0, 0, 0, 0, 0, -1])))
+  expect is_refused(in_line("bar"), :collapse(numbers([0, 0, 0, 1, 0, 0])))
+
+  lifted = "{hanger}\nload C 0 9"
+  expect is_refused(lifted, :equilibrium(equilibrium_of(lifted.replace("cable", "bar"))))
+
+  // Bars would hold the unloaded joint still, but slack cables don't.
+  unloaded = "{hanger}\nload C 0 8"
+  expect is_refused(unloaded, :equilibrium(equilibrium_of(unloaded.replace("cable", "bar"))))
+}
+
+test "the search's evidence is never refused" (seed: u32) {
+  for variant in 0..20 { _ = solved(random_model(u64(Int(seed) * 20 + variant))) }
+}
