@@ -2,6 +2,7 @@
 // evidence that it's given, and panics if that's wrong, which only a bug in the search could cause.
 import big { Integer }
 import ./equations { AnyForces }
+import ./fraction { Fraction }
 import ./statics { AnyMotion, Case, Forces, Motion }
 import ./vectors { entry, values }
 
@@ -66,6 +67,67 @@ fn check_engaged(case: Case, taut: Forces, one_way_motions: [Motion], element: S
   }
 
   false
+}
+
+// Returns the force in an element that isn't engaged, which is zero.
+pub fn HeldCase.idle_force(self, element: Size) -> Fraction {
+  claim @case.determines(element, result)
+
+  if @is_engaged[element] { panic("an idle element isn't engaged") }
+  Fraction(Integer.from_int(0), Integer.from_int(1))
+}
+
+// Finds an element's force by virtual work, from a motion in which no other engaged one does any.
+pub fn HeldCase.isolated_force(self, element: Size, motion: Motion) -> Fraction {
+  claim @case.determines(element, result)
+
+  equations = @case.equations
+  for k, engaged in @is_engaged {
+    if engaged and k != element and not equations.columns[k].dot(motion).is_zero() {
+      panic("a motion isolates just one element")
+    }
+  }
+
+  force = Fraction(equations.loads.dot(motion).neg(), equations.columns[element].dot(motion))
+  prove every forces: AnyForces {
+    if @case.is_held_by(forces) {
+      force.equals(entry(forces.numerators, element), forces.denominator)
+    }
+  } by {
+    @motion_fixes_force(element, values(motion), force, forces)
+  }
+
+  force
+}
+
+proof fn HeldCase.motion_fixes_force(
+  self,
+  element: Int,
+  motion: [Int],
+  force: Fraction,
+  forces: AnyForces,
+) {
+  require 0 <= element < @is_engaged.size, @case.is_held_by(forces)
+  require every k, engaged in @is_engaged {
+    if engaged and k != element { @case.equations.work(k, motion) == 0 }
+  }
+
+  require @case.equations.work(element, motion) != 0
+  require force.equals(-@case.equations.load_work(motion), @case.equations.work(element, motion))
+  claim force.equals(entry(forces.numerators, element), forces.denominator)
+
+  equations = @case.equations
+  equations.virtual_work(forces, motion)
+  sum_of_one_term(
+    equations.columns.size,
+    element,
+    k => entry(forces.numerators, k) * equations.work(k, motion),
+  )
+  work = equations.work(element, motion)
+  unknown = entry(forces.numerators, element)
+  prove unknown * work == -equations.load_work(motion) * forces.denominator
+  prove (force.numerator.value() * forces.denominator - unknown * force.denominator.value()) * work
+    == 0
 }
 
 // For each row, `restraints` has forces in the engaged elements that act along that row's axis at

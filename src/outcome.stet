@@ -1,5 +1,6 @@
 // What's reported about a case. It's made only from evidence that passes an exact check.
 import ./equations { AnyForces }
+import ./fraction { Fraction }
 import ./held_case { HeldCase }
 import ./integers { is_positive }
 import ./search { Equilibrium, Evidence }
@@ -13,7 +14,13 @@ pub type Outcome =
 // The members that aren't `slackened` keep their lengths.
 pub data FreeMotion { displacements: Motion, slackened: List<Size> }
 
-pub data Solution { motions: List<FreeMotion> }
+pub data Solution {
+  forces: List<Force>,  // One for each element.
+  motions: List<FreeMotion>,
+}
+
+// A member's tension divided by its length, or a support's reaction.
+pub type Force = determined(Fraction) | undetermined
 
 pub type Verdict = stands | movable | falls
 
@@ -40,8 +47,17 @@ spec fn FreeMotion.is_true_of(self, case: Case) -> Bool {
 
 spec fn Solution.is_true_of(self, case: Case) -> Bool {
   (any forces: AnyForces { case.is_held_by(forces) })
+    and @forces.size == case.roles.size
+    and (every element, force in @forces { force.is_true_of(case, element) })
     and (every motion in @motions { motion.is_true_of(case) })
     and (@motions.size > 0 or case.is_rigid())
+}
+
+pub spec fn Force.is_true_of(self, case: Case, element: Int) -> Bool {
+  match self {
+    :determined(force) => case.determines(element, force)
+    :undetermined => case.leaves_open(element)
+  }
 }
 
 // Panics if the evidence is wrong, so that a bug in the search can't give a wrong answer.
@@ -83,5 +99,28 @@ fn confirm_equilibrium(case: Case, found: Equilibrium) -> Solution {
   held = HeldCase(case, found.taut, found.one_way_motions)
   motions = (found.mechanisms + found.one_way_motions).map(motion => confirm_motion(case, motion))
   if motions.is_empty() { held.confirm_rigid(found.restraints) }
-  Solution { motions }
+  if not found.alternatives.all(forces => case.check_held_by(forces)) {
+    panic("each alternative holds the case")
+  }
+
+  forces = List.filled_by(case.roles.size, element => confirm_force(held, found, element))
+  Solution { forces, motions }
+}
+
+fn confirm_force(held: HeldCase, found: Equilibrium, element: Size) -> Force {
+  proved require held.case.is_held_by(found.taut.value())
+  proved require every forces in found.alternatives { held.case.is_held_by(forces.value()) }
+  claim result.is_true_of(held.case, element)
+
+  match found.grounds[element] {
+    :idle => :determined(held.idle_force(element))
+    :isolated_by(motion) => :determined(held.isolated_force(element, motion))
+    :differs_in(alternative) => {
+      if not found.taut.differs_at(element, found.alternatives[alternative]) {
+        panic("an undetermined force differs between two solutions")
+      }
+
+      :undetermined
+    }
+  }
 }

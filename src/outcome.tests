@@ -1,7 +1,7 @@
 import sim
 import tasks
 import ./samples { hanger, numbers, random_model, whole_case }
-import ./search { find_evidence }
+import ./search { Grounds, find_evidence }
 import ./tableau { Tableau }
 
 fn solved(model: Str) -> Outcome {
@@ -63,6 +63,42 @@ test "false evidence for a verdict is refused" {
   // Bars would hold the unloaded joint still, but slack cables don't.
   unloaded = "{hanger}\nload C 0 8"
   expect is_refused(unloaded, :equilibrium(equilibrium_of(unloaded.replace("cable", "bar"))))
+}
+
+// The forces of the first `count` elements, with a question mark for each undetermined one.
+fn first_forces(model: Str, count: Size) -> Text {
+  forces = solution_of(model).forces[..count]
+  forces.map(force => if force is :determined(value) { value.text() } else { "?" }).join(" ")
+}
+
+expect first_forces(hanger, 6) == "1 1 -3 4 3 4"
+
+const three_cables = "joint D 0 4\ncable middle D C\n{hanger}\nsupport D"
+
+test "a third cable makes the shares depend on stiffness" {
+  expect first_forces(three_cables, 9) == "? ? ? ? ? ? ? 0 ?"
+}
+
+test "forces that the equations leave open are determined if a cable would otherwise push" {
+  expect first_forces("{three_cables}\nload C 6 0", 3) == "0 2 0"
+  expect first_forces("{three_cables}\nload C 6 0".replace("cable", "bar"), 3) == "? ? ?"
+}
+
+test "unloaded cables that can be tightened against each other aren't given zero" {
+  expect first_forces(in_line("cable"), 2) == "? ?"
+}
+
+test "false evidence about a force is refused" {
+  sim.allow_panics(1)
+  (element, grounds) = each(
+    (0, Grounds.idle),
+    (0, Grounds.isolated_by(numbers([0, 0, 0, 0, 0, 0, 0, 1]))),
+    (7, Grounds.differs_in(0)),
+  )
+
+  var found = equilibrium_of(three_cables)
+  found.grounds[element] = grounds
+  expect is_refused(three_cables, :equilibrium(found))
 }
 
 test "the search's evidence is never refused" (seed: u32) {

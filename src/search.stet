@@ -15,7 +15,15 @@ pub data Equilibrium {
   mechanisms: List<Motion>,  // A basis of the motions in which every member keeps its length.
   one_way_motions: List<Motion>,  // Between them, they slacken each cable that can't be in tension.
   restraints: List<List<Integer>>,  // If nothing can move, forces that act on each row alone.
+  alternatives: List<Forces>,  // Other forces that hold the case.
+  grounds: List<Grounds>,  // One for each element.
 }
+
+// Why equilibrium does or doesn't determine an element's force.
+pub type Grounds =
+  | idle                 // It's absent, or it's a cable that can't be in tension.
+  | isolated_by(Motion)  // Only it and the loads do work in this motion.
+  | differs_in(Size)     // This alternative gives it another force than `taut` does.
 
 // A free motion in which the loads do no work, so the cables that it slackens can't carry anything.
 type Slackening { row: Row, cables: List<Size> }
@@ -33,11 +41,16 @@ pub fn find_evidence(take tableau: Tableau) -> Evidence {
     slackenings.push(Slackening { row, cables })
   }
 
+  taut = taut_forces(tableau)
+  stresses =
+    tableau.redundant_elements().map(redundant => back_substitute(tableau, [redundant], zero))
   :equilibrium(Equilibrium {
-    taut: taut_forces(tableau),
+    taut,
     mechanisms,
     one_way_motions: slackenings.map(slackening => slackening.row.motion),
     restraints: restraints(tableau),
+    alternatives: stresses.map(stress => with_slight_stress(taut, stress)),
+    grounds: grounds(tableau, stresses),
   })
 }
 
@@ -96,17 +109,13 @@ fn taut_forces(tableau: Tableau) -> Forces {
     load_factor = load_factor.add(total_work(tableau.rows[i], cables).abs())
   }
 
-  (numerators, unit) = back_substitute(tableau, cables, load_factor)
-  Forces { numerators, denominator: unit.mul(load_factor) }
+  scaled = back_substitute(tableau, cables, load_factor)
+  Forces { ..scaled, denominator: scaled.denominator.mul(load_factor) }
 }
 
 // Solves for the basic elements, given `load_factor` times the loads, 1 in the `chosen` redundant
-// elements and 0 in the others. Returns the numerators and their denominator.
-fn back_substitute(
-  tableau: Tableau,
-  chosen: [Size],
-  load_factor: Integer,
-) -> (List<Integer>, Integer) {
+// elements and 0 in the others.
+fn back_substitute(tableau: Tableau, chosen: [Size], load_factor: Integer) -> Forces {
   var unknowns = List.filled(tableau.roles.size, Fraction(zero, one))
   for element in chosen { unknowns[element] = Fraction(one, one) }
   for row in tableau.rows {
@@ -118,7 +127,7 @@ fn back_substitute(
   }
 
   denominator = common_denominator(unknowns)
-  (unknowns.map(unknown => unknown.numerator_over(denominator)), denominator)
+  Forces { numerators: unknowns.map(unknown => unknown.numerator_over(denominator)), denominator }
 }
 
 // If every row is solved, their motions make up the inverse of the basic elements' columns.
@@ -137,4 +146,29 @@ fn restraints(tableau: Tableau) -> List<List<Integer>> {
   }
 
   found
+}
+
+// Adds so little of a locked-in stress that no taut cable goes slack.
+fn with_slight_stress(taut: Forces, stress: Forces) -> Forces {
+  var scale = one
+  for numerator in stress.numerators { scale = scale.add(numerator.abs()) }
+  Forces {
+    numerators: List.filled_by(
+      taut.numerators.size,
+      k => taut.numerators[k].mul(scale).add(stress.numerators[k]),
+    ),
+    denominator: taut.denominator.mul(scale),
+  }
+}
+
+fn grounds(tableau: Tableau, stresses: [Forces]) -> List<Grounds> {
+  List.filled_by(tableau.roles.size, element => {
+    if stresses.find_where(stress => not stress.numerators[element].is_zero()) is some(index) {
+      Grounds.differs_in(index)
+    } else if tableau.rows.first_where(row => row.basic == element) is some(row) {
+      Grounds.isolated_by(row.motion)
+    } else {
+      Grounds.idle
+    }
+  })
 }

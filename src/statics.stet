@@ -2,6 +2,7 @@
 // motions nothing resists. Each definition has an exact test that the program can run.
 import big { Integer }
 import ./equations { AnyForces, Equations }
+import ./fraction { Fraction }
 import ./integers { is_negative, is_positive }
 import ./vectors { entry, values }
 
@@ -19,6 +20,13 @@ pub type Motion = List<Integer>
 
 pub spec fn Forces.value(self) -> AnyForces {
   AnyForces { numerators: values(@numerators), denominator: @denominator.value() }
+}
+
+pub fn Forces.differs_at(self, element: Size, other: Forces) -> Bool {
+  claim result == differ_at(element, @value(), other.value())
+
+  mine = @numerators[element].mul(other.denominator)
+  mine.compare(other.numerators[element].mul(@denominator)) != 0
 }
 
 spec fn Role.can_carry(self, force: Int) -> Bool {
@@ -42,6 +50,28 @@ pub spec fn Case.is_held_by(self, forces: AnyForces) -> Bool {
   forces.denominator > 0
     and @equations.is_balanced_by(forces)
     and every k, role in @roles { role.can_carry(entry(forces.numerators, k)) }
+}
+
+// Every way to hold the case gives the element this force, so stiffness can't change it.
+pub spec fn Case.determines(self, element: Int, force: Fraction) -> Bool {
+  every forces: AnyForces {
+    if @is_held_by(forces) {
+      force.equals(entry(forces.numerators, element), forces.denominator)
+    }
+  }
+}
+
+// Two ways to hold the case give the element different forces.
+pub spec fn Case.leaves_open(self, element: Int) -> Bool {
+  any a: AnyForces {
+    any b: AnyForces {
+      @is_held_by(a) and @is_held_by(b) and differ_at(element, a, b)
+    }
+  }
+}
+
+spec fn differ_at(element: Int, a: AnyForces, b: AnyForces) -> Bool {
+  entry(a.numerators, element) * b.denominator != entry(b.numerators, element) * a.denominator
 }
 
 // No element resists the motion, and it doesn't have to lift the loads.
