@@ -3,8 +3,8 @@ import ./equations { AnyForces }
 import ./fraction { Fraction }
 import ./held_case { HeldCase }
 import ./integers { is_positive }
-import ./search { Equilibrium, Evidence }
-import ./statics { Case, Motion }
+import ./search { Equilibrium, Evidence, Stress }
+import ./statics { Case, Forces, Motion }
 import ./vectors { indexes_where, values }
 
 pub type Outcome =
@@ -17,6 +17,11 @@ pub data FreeMotion { displacements: Motion, slackened: List<Size> }
 pub data Solution {
   forces: List<Force>,  // One for each element.
   motions: List<FreeMotion>,
+  stresses: List<Stress>,
+
+  // The locked-in stresses are added to this. It's just one of the ways to hold the case, so it
+  // mustn't be shown as the value of an undetermined force.
+  base: Forces,
 }
 
 // A member's tension divided by its length, or a support's reaction.
@@ -46,7 +51,8 @@ spec fn FreeMotion.is_true_of(self, case: Case) -> Bool {
 }
 
 spec fn Solution.is_true_of(self, case: Case) -> Bool {
-  (any forces: AnyForces { case.is_held_by(forces) })
+  case.is_held_by(@base.value())
+    and (every stress in @stresses { case.is_locked_in(values(stress.forces.numerators)) })
     and @forces.size == case.roles.size
     and (every element, force in @forces { force.is_true_of(case, element) })
     and (every motion in @motions { motion.is_true_of(case) })
@@ -103,8 +109,13 @@ fn confirm_equilibrium(case: Case, found: Equilibrium) -> Solution {
     panic("each alternative holds the case")
   }
 
+  if not case.check_held_by(found.base) { panic("the base forces hold the case") }
+  if not found.stresses.all(stress => case.check_locked_in(stress.forces)) {
+    panic("each locked-in stress balances")
+  }
+
   forces = List.filled_by(case.roles.size, element => confirm_force(held, found, element))
-  Solution { forces, motions }
+  Solution { forces, motions, stresses: found.stresses, base: found.base }
 }
 
 fn confirm_force(held: HeldCase, found: Equilibrium, element: Size) -> Force {

@@ -88,6 +88,24 @@ test "unloaded cables that can be tightened against each other aren't given zero
   expect first_forces(in_line("cable"), 2) == "? ?"
 }
 
+test "a locked-in stress has 1 in its redundant member, and includes the reactions" {
+  [stress] = solution_of(in_line("cable")).stresses else panic("there should be just one")
+  expect stress.redundant == 1
+  expect stress.forces.numerators == numbers([2, 1, -2, 0, 2, 0])
+  expect solution_of(hanger).stresses.is_empty()
+}
+
+test "a locked-in stress or a base that doesn't balance is refused" {
+  sim.allow_panics(2)
+  found = equilibrium_of(three_cables)
+  loaded = Stress { redundant: 2, forces: found.base }
+  expect is_refused(three_cables, :equilibrium(Equilibrium { ..found, stresses: [loaded] }))
+  expect is_refused(three_cables, :equilibrium(Equilibrium {
+    ..found,
+    base: found.stresses[0].forces,
+  }))
+}
+
 test "false evidence about a force is refused" {
   sim.allow_panics(1)
   (element, grounds) = each(

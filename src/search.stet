@@ -17,7 +17,12 @@ pub data Equilibrium {
   restraints: List<List<Integer>>,  // If nothing can move, forces that act on each row alone.
   alternatives: List<Forces>,  // Other forces that hold the case.
   grounds: List<Grounds>,  // One for each element.
+  base: Forces,  // Holds the case with no force in any redundant element.
+  stresses: List<Stress>,
 }
+
+// A locked-in stress, with 1 in its own redundant element and 0 in the other redundant ones.
+pub data Stress { redundant: Size, forces: Forces }
 
 // Why equilibrium does or doesn't determine an element's force.
 pub type Grounds =
@@ -42,15 +47,18 @@ pub fn find_evidence(take tableau: Tableau) -> Evidence {
   }
 
   taut = taut_forces(tableau)
-  stresses =
-    tableau.redundant_elements().map(redundant => back_substitute(tableau, [redundant], zero))
+  stresses = tableau.redundant_elements()
+    .map(redundant => Stress { redundant, forces: back_substitute(tableau, [redundant], zero) })
+
   :equilibrium(Equilibrium {
     taut,
     mechanisms,
     one_way_motions: slackenings.map(slackening => slackening.row.motion),
     restraints: restraints(tableau),
-    alternatives: stresses.map(stress => with_slight_stress(taut, stress)),
+    alternatives: stresses.map(stress => with_slight_stress(taut, stress.forces)),
     grounds: grounds(tableau, stresses),
+    base: back_substitute(tableau, [], one),
+    stresses,
   })
 }
 
@@ -161,9 +169,10 @@ fn with_slight_stress(taut: Forces, stress: Forces) -> Forces {
   }
 }
 
-fn grounds(tableau: Tableau, stresses: [Forces]) -> List<Grounds> {
+fn grounds(tableau: Tableau, stresses: [Stress]) -> List<Grounds> {
   List.filled_by(tableau.roles.size, element => {
-    if stresses.find_where(stress => not stress.numerators[element].is_zero()) is some(index) {
+    if stresses.find_where(stress => not stress.forces.numerators[element].is_zero())
+        is some(index) {
       Grounds.differs_in(index)
     } else if tableau.rows.first_where(row => row.basic == element) is some(row) {
       Grounds.isolated_by(row.motion)

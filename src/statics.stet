@@ -22,6 +22,8 @@ pub spec fn Forces.value(self) -> AnyForces {
   AnyForces { numerators: values(@numerators), denominator: @denominator.value() }
 }
 
+pub fn Forces.at(self, element: Size) -> Fraction { Fraction(@numerators[element], @denominator) }
+
 pub fn Forces.differs_at(self, element: Size, other: Forces) -> Bool {
   claim result == differ_at(element, @value(), other.value())
 
@@ -50,6 +52,14 @@ pub spec fn Case.is_held_by(self, forces: AnyForces) -> Bool {
   forces.denominator > 0
     and @equations.is_balanced_by(forces)
     and every k, role in @roles { role.can_carry(entry(forces.numerators, k)) }
+}
+
+// The forces balance at each joint without any load.
+pub spec fn Case.is_locked_in(self, stress: [Int]) -> Bool {
+  (every i in 0..@equations.rows.size { @equations.net_force(i, stress) == 0 })
+    and every k, role in @roles {
+      if role is :absent { entry(stress, k) == 0 }
+    }
 }
 
 // Every way to hold the case gives the element this force, so stiffness can't change it.
@@ -107,6 +117,16 @@ pub fn Case.check_held_by(self, forces: Forces) -> Bool {
   }
 
   true
+}
+
+pub fn Case.check_locked_in(self, stress: Forces) -> Bool {
+  claim result == @is_locked_in(values(stress.numerators))
+
+  for k, role in @roles {
+    if role is :absent and not stress.numerators[k].is_zero() { return false }
+  }
+
+  @equations.rows.all(row => row.dot(stress.numerators).is_zero())
 }
 
 pub fn Case.check_free(self, motion: Motion) -> Bool {
