@@ -1,0 +1,44 @@
+// Writes numbers as decimals, which are easier to read. Nothing is ever computed from these.
+import big { Nat }
+import ./fraction { Fraction }
+
+// The least number that has six digits.
+const six_digits = Nat.from_u64(100_000)
+
+// Rounds to six significant digits, or to a whole number if that's longer. A ~ marks a decimal that
+// isn't exact.
+pub fn decimal(number: Fraction) -> Text { signed_root(number.is_negative(), number.mul(number)) }
+
+// Writes `factor` times the square root of `square` in the same way.
+pub fn decimal_times_root(factor: Fraction, square: Fraction) -> Text {
+  require not square.is_negative()
+
+  signed_root(factor.is_negative(), factor.mul(factor).mul(square))
+}
+
+fn signed_root(is_negative: Bool, square: Fraction) -> Text {
+  if square.is_zero() { return "0" }
+
+  denominator = square.denominator.magnitude
+  enough = six_digits.pow(2).mul(denominator)
+  var scaled = square.numerator.magnitude, places: Size = 0
+  while scaled.compare(enough) < 0 {
+    scaled = scaled.mul(Nat.from_u64(100))
+    places += 1
+  }
+
+  // The whole number nearest to a root is half of one more than twice that root, rounded down.
+  quadrupled = scaled.shl(2).div_rem(denominator) else panic("a denominator is never zero")
+  digits = quadrupled.quotient.sqrt().add(Nat.from_u64(1)).shr(1)
+  is_exact = digits.pow(2).mul(denominator) == scaled
+
+  padded = digits.decimal().pad_start(places + 1, '0')
+  point = padded.size - places
+  var end = padded.size
+  while is_exact and end > point and padded[end - 1] == '0' { end -= 1 }
+
+  mark = if is_exact { "" } else { "~" }
+  sign = if is_negative { "-" } else { "" }
+  whole = "{mark}{sign}{padded[..point]}"
+  if end == point { whole } else { "{whole}.{padded[point..end]}" }
+}

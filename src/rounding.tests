@@ -1,0 +1,26 @@
+fn number(text: Str) -> Fraction { Fraction.parse(text) else panic("it should be a number") }
+
+test "a decimal is marked unless it's exact" {
+  expect decimal(number("0")) == "0"
+  expect decimal(number("100")) == "100"
+  expect decimal(number("-5/2")) == "-2.5"
+  expect decimal(number("-2/3")) == "~-0.666667"
+  expect decimal(number("1.0000001")) == "~1.00000"
+  expect decimal(number("123456789.5")) == "~123456790"
+}
+
+test "a tiny force is never written as zero" {
+  expect decimal(number("1/3000000000000")) == "~0.000000000000333333"
+}
+
+test "a root is exact only if it's rational" {
+  expect decimal_times_root(number("-3/2"), number("25")) == "-7.5"
+  expect decimal_times_root(number("5"), number("2")) == "~7.07107"
+}
+
+test "it agrees with floating point to half of the sixth digit" (factor: i16, square: u32) {
+  text = decimal_times_root(number("{factor}/7"), number("{square}"))
+  written = text.trim_prefix("~").to_float() else panic("it should be a decimal")
+  expected = F64(factor) / 7.0 * F64(square).sqrt()
+  expect (written - expected).abs() <= expected.abs() * 0.000005
+}
