@@ -1,0 +1,66 @@
+// Solves a structure, whole or with one member removed. Its claims are the program's promises.
+import ./equations { AnyForces }
+import ./outcome { Outcome, confirm }
+import ./search { find_evidence, find_obstacle }
+import ./statics { Case }
+import ./structure { Structure }
+import ./tableau { Tableau }
+import ./vectors { entry }
+
+// Each case starts from the whole structure's tableau, and so takes only a few pivots.
+pub type Analysis { pub readonly structure: Structure, whole: Case, tableau: Tableau }
+  claim @whole.roles.size == @structure.elements.size
+  claim every forces: AnyForces { @whole.is_held_by(forces) == @structure.is_held_by(forces) }
+
+pub fn Analysis.new(take structure: Structure) -> Analysis {
+  claim identical(result.structure, structure)
+
+  whole = structure.whole_case()
+  var tableau = Tableau(whole)
+  _ = find_obstacle(edit tableau)  // Otherwise, each case would repeat these pivots.
+  Analysis { structure, whole, tableau }
+}
+
+// The joints balance, no cable pushes, and the removed member carries nothing.
+spec fn Analysis.is_held_by(self, forces: AnyForces, removed: Size?) -> Bool {
+  @structure.is_held_by(forces)
+    and if removed is some(member) { entry(forces.numerators, member) == 0 }
+}
+
+pub fn Analysis.solve(self, removed: Size?) -> Outcome {
+  claim result.is_true_of(@case(removed))
+
+  // It only falls if no forces could hold it.
+  claim if result is :falls(_) {
+    every forces: AnyForces { not @is_held_by(forces, removed) }
+  }
+
+  // Otherwise, some forces do hold it.
+  claim if result is :balances(solution) { @is_held_by(solution.base.value(), removed) }
+
+  // No value is invented: whatever holds the structure agrees with each one that's given.
+  claim if result is :balances(solution) {
+    every element, force in solution.forces {
+      every forces: AnyForces {
+        if force is :determined(value) and @is_held_by(forces, removed) {
+          value.equals(entry(forces.numerators, element), forces.denominator)
+        }
+      }
+    }
+  }
+
+  // It only stands if no joint can move freely.
+  claim if result.verdict() is :stands { result is :balances(_) and @case(removed).is_rigid() }
+
+  var tableau = copy @tableau
+  if removed is some(member) { tableau.remove(member) }
+  confirm(@case(removed), find_evidence(tableau))
+}
+
+fn Analysis.case(self, removed: Size?) -> Case {
+  claim every forces: AnyForces { result.is_held_by(forces) == @is_held_by(forces, removed) }
+
+  var case = @whole
+  if removed is some(member) { case.roles[member] = :absent }
+  case
+}
