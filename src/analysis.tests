@@ -1,6 +1,6 @@
 import ./model_file
 import ./outcome { Verdict }
-import ./samples { hanger, random_model }
+import ./samples { hanger, random_model, three_cables }
 
 fn analysis_of(model: Str) -> Analysis { Analysis(model_file.parse(model)) }
 
@@ -16,8 +16,7 @@ test "a temporary cable beside an old one lets either of them be removed" {
 }
 
 test "without one side cable, the other goes slack and the weight can swing" {
-  model = "joint D 0 4\ncable middle D C\n{hanger}\nsupport D"
-  expect verdicts_without(model, 3) == [:stands, :movable, :movable]
+  expect verdicts_without(three_cables, 3) == [:stands, :movable, :movable]
 }
 
 test "removing a member is the same as never having had it" (seed: u32) {

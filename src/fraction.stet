@@ -49,6 +49,8 @@ fn parse_digits(text: Str) -> Integer? {
 
 pub fn Fraction.is_zero(self) -> Bool { @numerator.is_zero() }
 
+pub fn Fraction.is_one(self) -> Bool { @numerator == @denominator }
+
 pub fn Fraction.is_negative(self) -> Bool { is_negative(@numerator) }
 
 pub fn Fraction.abs(self) -> Fraction { Fraction { ..self, numerator: @numerator.abs() } }

@@ -1,6 +1,6 @@
 import sim
 import tasks
-import ./samples { hanger, numbers, random_model, whole_case }
+import ./samples { hanger, numbers, random_model, three_cables, whole_case }
 import ./search { Grounds, find_evidence }
 import ./tableau { Tableau }
 
@@ -72,8 +72,6 @@ fn first_forces(model: Str, count: Size) -> Text {
 }
 
 expect first_forces(hanger, 6) == "1 1 -3 4 3 4"
-
-const three_cables = "joint D 0 4\ncable middle D C\n{hanger}\nsupport D"
 
 test "a third cable makes the shares depend on stiffness" {
   expect first_forces(three_cables, 9) == "? ? ? ? ? ? ? 0 ?"

@@ -17,6 +17,9 @@ pub const hanger = """
   load C 0 -8
   """
 
+// The same with a third cable, straight up, as the first element.
+pub const three_cables = "joint D 0 4\ncable middle D C\n{hanger}\nsupport D"
+
 pub fn numbers(values: [Int]) -> List<Integer> { values.map(value => Integer.from_int(value)) }
 
 pub fn whole_case(model: Str) -> Case { model_file.parse(model).whole_case() }

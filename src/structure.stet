@@ -1,6 +1,7 @@
 // A pin-jointed structure, in a plane or in space.
 import big { Integer }
 import ./equations { AnyForces, Equations }
+import ./fraction { Fraction }
 import ./statics { Case, Role }
 import ./vectors { Sparse, entry, values }
 
@@ -114,6 +115,12 @@ fn Structure.coefficient(self, element: Size, joint: Size, axis: Size) -> Intege
     :support(support) if support == Support { joint, axis } => @denominator
     else => Integer.from_int(0)
   }
+}
+
+pub fn Structure.squared_length(self, member: Member) -> Fraction {
+  var total = Integer.from_int(0)
+  for axis in 0..@dimensions { total = total.add(@span(member, axis).pow(2)) }
+  Fraction(total, @denominator.pow(2))
 }
 
 fn Structure.span(self, member: Member, axis: Size) -> Integer {
