@@ -1,1 +1,50 @@
-fn main() {}
+// struts [--summary] [FILE]
+import cli
+import io
+import system
+import ./model_file { Mistake }
+import ./survey
+
+// Solves a pin-jointed structure exactly, first whole and then without each member.
+//
+// The model is read from FILE or standard input, and has lines like these:
+//   joint NAME X Y [Z]
+//   support JOINT [AXIS...]
+//   bar NAME JOINT JOINT
+//   cable NAME JOINT JOINT
+//   load JOINT X Y [Z]
+// Numbers look like 3, -2.5 or 7/3, and # begins a comment.
+//
+// Exits with 0 if the whole structure stands, and with 1 if it falls or can move.
+data Options {
+  file: cli.FileOrDash?,  // the model
+  summary: Bool,          // print only the verdicts
+}
+
+Options is cli.Cli { file as "FILE", summary as "-s --summary" }
+
+fn explain(mistake: Mistake) -> Text {
+  match mistake.line_number {
+    some(number) => "line {number}: {mistake.message}"
+    none => mistake.message
+  }
+}
+
+fn main() -> u8 {
+  options = cli.read<Options>("struts") catch e { return cli.report(e) }
+  input = io.reader_or_stdin(options.file?.path()).read_all() catch e {
+    return io.report(2, "struts: {e}")
+  }
+
+  text = input.utf8() else return io.report(2, "struts: the model isn't UTF-8 text")
+  structure = model_file.parse(text) catch mistake {
+    return io.report(2, "struts: {system.unquoted_line(explain(mistake))}")
+  }
+
+  findings = survey.run(structure, is_summary_only: options.summary)
+  io.with_stdout(print => print(findings.report)) catch e {
+    return io.report(3, "struts: the report is incomplete: {e}")
+  }
+
+  if findings.does_whole_stand { 0 } else { 1 }
+}

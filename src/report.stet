@@ -15,6 +15,32 @@ pub const legend = """
 
 fn label(verdict: Verdict) -> Text { verdict.name.upper_ascii() }
 
+pub data Removal { member: Size, verdict: Verdict }
+
+table whole_conclusion(verdict: Verdict) -> Str {
+  :stands  => "The whole structure stands."
+  :movable => "The whole structure balances its loads, but it can move."
+  :falls   => "The whole structure falls, even before any member is removed."
+}
+
+table removal_conclusion(verdict: Verdict) -> Str {
+  :stands  => "the rest holds its shape"
+  :movable => "the rest balances, but can move"
+  :falls   => "can't be removed"
+}
+
+pub fn summary(structure: Structure, whole: Verdict, removals: [Removal]) -> Text {
+  opening = "== Summary ==\n\n{whole_conclusion(whole)}\n"
+  if removals.is_empty() { return opening }
+
+  var rows = List<List<Text>>()
+  for Removal { member, verdict } in removals {
+    rows.push([describe(structure, member), label(verdict), removal_conclusion(verdict)])
+  }
+
+  "{opening}\nWith one member removed at a time:\n{indented_table(rows, [])}"
+}
+
 pub fn case_section(structure: Structure, removed: Size?, outcome: Outcome) -> Text {
   title = match removed {
     some(member) => "Without {describe(structure, member)}"
