@@ -1,0 +1,38 @@
+#!/usr/bin/env python3
+"""Runs the built program on a tall lattice tower. An optional argument sets the number of stories."""
+import os
+import random
+import subprocess
+import sys
+
+CORNERS = [(0, 0), (4, 0), (4, 4), (0, 4)]
+
+
+def tower(stories):
+    """Each story has 8 bars and 8 crossed cables, and no joint is quite in line with another."""
+    rng = random.Random(1)
+    for level in range(stories + 1):
+        for corner, (x, y) in enumerate(CORNERS):
+            here, beside = f"J{level}.{corner}", f"J{level}.{(corner + 1) % 4}"
+            below, across = f"J{level - 1}.{corner}", f"J{level - 1}.{(corner + 1) % 4}"
+            position = " ".join(f"{100 * n + rng.randint(-9, 9)}/100" for n in (x, y, 3 * level))
+            yield f"joint {here} {position}"
+            if level == 0:
+                yield f"support {here}"
+                continue
+            yield f"load {here} 0.3 0.1 -10"
+            yield f"bar leg-{here} {here} {below}"
+            yield f"bar ring-{here} {here} {beside}"
+            yield f"cable down-{here} {here} {across}"
+            yield f"cable up-{here} {below} {beside}"
+
+
+stories = int(sys.argv[1]) if sys.argv[1:] else 6
+model = "\n".join(tower(stories))
+run = subprocess.run([os.environ["PROGRAM"]], input=model, capture_output=True, text=True)
+assert (run.returncode, run.stderr) == (0, ""), run.stderr
+whole, *removals = run.stdout.split("== Without cable")
+assert len(removals) == 8 * stories
+
+# A story adds 16 members and 12 equations.
+assert whole.count("Locked-in stress") == 4 * stories
