@@ -9,7 +9,7 @@ import ./vectors { entry }
 
 // Each case starts from the whole structure's tableau, and so takes only a few pivots.
 pub type Analysis { pub readonly structure: Structure, whole: Case, tableau: Tableau }
-  claim @whole.roles.size == @structure.elements.size
+  claim @structure.has_case(@whole, none)
   claim every forces: AnyForces { @whole.is_held_by(forces) == @structure.is_held_by(forces) }
 
 pub fn Analysis.new(take structure: Structure) -> Analysis {
@@ -58,6 +58,7 @@ pub fn Analysis.solve(self, removed: Size?) -> Outcome {
 }
 
 fn Analysis.case(self, removed: Size?) -> Case {
+  claim @structure.has_case(result, removed)
   claim every forces: AnyForces { result.is_held_by(forces) == @is_held_by(forces, removed) }
 
   var case = @whole

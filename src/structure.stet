@@ -29,7 +29,7 @@ pub data Structure {
 }
 
 // The equations and motions go joint by joint, with a row for each axis.
-pub fn Structure.row_count(self) -> Size { @joints.size * @dimensions }
+fn Structure.row_count(self) -> Size { @joints.size * @dimensions }
 
 // The joints balance, and no cable pushes.
 pub spec fn Structure.is_held_by(self, forces: AnyForces) -> Bool {
@@ -72,11 +72,36 @@ spec fn Structure.coordinate(self, joint: Int, axis: Int) -> Int {
   if @joints.get(joint) is some(found) { entry(values(found.position), axis) } else { 0 }
 }
 
+// This ties each row to a joint and an axis, so that a claim about a case's motions is one about
+// the structure's joints.
+spec fn Structure.has_equations(self, equations: Equations) -> Bool {
+  equations.rows.size == @joints.size * @dimensions
+    and equations.columns.size == @elements.size
+    and (every k, column in equations.columns { @has_column(k, column.entries) })
+    and every row in 0..equations.rows.size {
+      equations.load(row) == entry(values(@joints[row / @dimensions].load), row % @dimensions)
+    }
+}
+
+spec fn Structure.has_column(self, element: Int, column: [Integer]) -> Bool {
+  every row, coefficient in column {
+    coefficient.value() == @pull(element, row / @dimensions, row % @dimensions)
+  }
+}
+
+pub spec fn Structure.has_case(self, case: Case, removed: Size?) -> Bool {
+  @has_equations(case.equations) and every k, element in @elements {
+    (case.roles[k] is :absent) == (removed == k)
+      and (case.roles[k] is :pull_only)
+        == (removed != k and element is :member(Member { kind: :cable, .. }))
+  }
+}
+
 pub fn Element.is_cable(self) -> Bool { self is :member(member) and member.kind is :cable }
 
 // The case in which every member is in place.
 pub fn Structure.whole_case(self) -> Case {
-  claim result.roles.size == @elements.size and not result.roles.has(:absent)
+  claim @has_case(result, none)
   claim every forces: AnyForces { result.is_held_by(forces) == @is_held_by(forces) }
 
   roles = @elements.map(element => if element.is_cable() { Role.pull_only } else { Role.two_way })
@@ -84,7 +109,7 @@ pub fn Structure.whole_case(self) -> Case {
 }
 
 fn Structure.equations(self) -> Equations {
-  claim result.columns.size == @elements.size
+  claim @has_equations(result)
   claim every forces: AnyForces { result.is_balanced_by(forces) == @joints_balance(forces) }
 
   columns = List.filled_by(@elements.size, element => Sparse(@column(element)))
@@ -98,10 +123,7 @@ fn Structure.equations(self) -> Equations {
 }
 
 fn Structure.column(self, element: Size) -> List<Integer> {
-  claim result.size == @joints.size * @dimensions
-  claim every row, coefficient in result {
-    coefficient.value() == @pull(element, row / @dimensions, row % @dimensions)
-  }
+  claim result.size == @joints.size * @dimensions and @has_column(element, result)
 
   List.filled_by(@row_count(), row => @coefficient(element, row / @dimensions, row % @dimensions))
 }
@@ -128,18 +150,7 @@ fn Structure.span(self, member: Member, axis: Size) -> Integer {
 }
 
 proof fn Structure.rows_match_joints(self, equations: Equations, forces: AnyForces) {
-  require equations.rows.size == @joints.size * @dimensions
-  require equations.columns.size == @elements.size
-  require every k, column in equations.columns {
-    every row, coefficient in column.entries {
-      coefficient.value() == @pull(k, row / @dimensions, row % @dimensions)
-    }
-  }
-
-  require every row in 0..equations.rows.size {
-    equations.load(row) == entry(values(@joints[row / @dimensions].load), row % @dimensions)
-  }
-
+  require @has_equations(equations)
   claim equations.is_balanced_by(forces) == @joints_balance(forces)
 
   unknowns = forces.numerators
