@@ -72,7 +72,7 @@ fn solution_paragraphs(structure: Structure, removed: Size?, solution: Solution)
     paragraphs.push("The loads balance, but the structure can move, and it may not be stable.\n")
   }
 
-  paragraphs.push("Forces:\n{force_table(structure, removed, solution)}")
+  paragraphs.push(force_paragraph(structure, removed, solution))
   for i, stress in solution.stresses {
     heading =
       "Locked-in stress {i + 1}, which may be added in any amount that leaves no cable pushing"
@@ -92,7 +92,7 @@ fn solution_paragraphs(structure: Structure, removed: Size?, solution: Solution)
   paragraphs
 }
 
-fn force_table(structure: Structure, removed: Size?, solution: Solution) -> Text {
+fn force_paragraph(structure: Structure, removed: Size?, solution: Solution) -> Text {
   var rows: List<List<Text>> = [["element", "state", "force", "exactly"]]
   for index, element in structure.elements {
     if index == removed { continue }
@@ -108,7 +108,11 @@ fn force_table(structure: Structure, removed: Size?, solution: Solution) -> Text
     rows.push([describe(structure, index)] + cells)
   }
 
-  indented_table(rows, [:left, :left, :right])
+  if rows.size == 1 {
+    return "Forces: none, since there are no members or supports.\n"
+  }
+
+  "Forces:\n{indented_table(rows, [:left, :left, :right])}"
 }
 
 fn state(element: Element, value: Fraction) -> Text {

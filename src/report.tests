@@ -74,6 +74,7 @@ test "a case that needs a cable to push names it, and shows no forces" {
     """
 }
 
+expect section("joint A 0 0").contains("Forces: none, since there are no members or supports.\n")
 expect section(hanger, 0).contains("No forces can balance the loads")
 
 test "a bar may be in compression, or carry nothing" {
