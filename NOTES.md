@@ -15,3 +15,21 @@
 4. A force that equilibrium does settle is never labeled undetermined.
 5. I'm only told that a case falls, or that a member can't be removed, if no forces could hold it.
 6. A structure that can move freely is never shown as standing, and each motion that I'm shown is real.
+
+## Other rules
+- A force is determined if the equations and the rule that cables only pull together leave it one
+  value, even if the equations alone don't.
+- A cable is called slack only if no solution puts it in tension. Locked-in stresses that would need
+  a force in a slack cable aren't listed, since none can be present.
+- An unloaded structure stands if its cables could be tightened against each other to hold it still.
+- The two-way motions that are listed are independent, and every other is a mix of them. The one-way
+  motions are examples: each slack cable slackens in at least one.
+- A motion lists only the joints that move, scaled so that the largest part along any axis is 1.
+- Where several cables are named as having to push, at least one of them would, and perhaps not all.
+- Which undetermined members say "depends on stiffness", and which get relations to those, is an
+  arbitrary choice. They all depend on stiffness.
+- Decimals have six significant digits, or all their whole digits if there are more.
+- A name is any word without `#` or a control character, and case matters. Bars and cables share one
+  set of names, and joints have another.
+- Two members may join the same joints, and two joints may be at the same point. A member of no
+  length, a repeated support and a model with no joints are refused.
