@@ -123,11 +123,6 @@ proof fn HeldCase.motion_fixes_force(
     element,
     k => entry(forces.numerators, k) * equations.work(k, motion),
   )
-  work = equations.work(element, motion)
-  unknown = entry(forces.numerators, element)
-  prove unknown * work == -equations.load_work(motion) * forces.denominator
-  prove (force.numerator.value() * forces.denominator - unknown * force.denominator.value()) * work
-    == 0
 }
 
 // For each row, `restraints` has forces in the engaged elements that act along that row's axis at
@@ -135,11 +130,7 @@ proof fn HeldCase.motion_fixes_force(
 pub fn HeldCase.confirm_rigid(self, restraints: [List<Integer>]) {
   claim @case.is_rigid()
 
-  for row in 0..@case.equations.rows.size {
-    invariant every i in 0..row { @case.never_moves(i) }
-
-    @confirm_restraint(row, restraints[row])
-  }
+  for row in 0..@case.equations.rows.size { @confirm_restraint(row, restraints[row]) }
 }
 
 fn HeldCase.confirm_restraint(self, row: Size, restraint: [Integer]) {
@@ -171,7 +162,6 @@ proof fn HeldCase.restraint_stops_motion(self, row: Int, restraint: [Int], motio
   claim entry(motion, row) == 0
 
   equations = @case.equations
-  prove @case.is_free(AnyMotion { displacements: motion }.displacements)
   prove every k in 0..equations.columns.size {
     entry(restraint, k) * equations.work(k, motion) == 0
   }

@@ -155,7 +155,8 @@ pub proof fn Case.free_motion_does_no_work(self, forces: AnyForces, motion: [Int
   terms = elements.map(k => entry(forces.numerators, k) * @equations.work(k, motion))
   @equations.virtual_work(forces, motion)
   prove every term in terms { term >= 0 }
-  prove terms.sum() == @equations.total_work(forces.numerators, motion)
+
+  // These terms and the loads' work add up to zero, and none of them is negative.
   prove terms.sum() == 0
   prove every k in 0..@roles.size { terms[k] == 0 }
 }
