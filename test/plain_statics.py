@@ -35,6 +35,9 @@ class Model:
     def members(self):
         return [name for name in self.columns if not name.startswith("support")]
 
+    def bars(self):
+        return [name for name in self.columns if name.startswith("bar")]
+
     def without(self, member):
         kept = [line for line in self.text.splitlines() if line.split()[:2] != member.split()]
         return Model("\n".join(kept))
@@ -101,3 +104,33 @@ def can_hold(model):
             if forces is not None and all(forces.get(cable, 0) >= 0 for cable in chosen):
                 return True
     return False
+
+
+def can_all_be_positive(sums):
+    """Whether some values of their variables make every one of these sums positive.
+
+    This is the simplex method with Bland's rule, on `sum - surplus == 1`, where each variable is
+    the difference of two that aren't negative.
+    """
+    variables = [(name, sign) for name in sorted(set().union(*sums)) for sign in (1, -1)]
+    rows = [
+        [Fraction(-sign * terms.get(name, 0)) for name, sign in variables]
+        + [Fraction(i == j) for j in range(len(sums))]
+        + [-1]
+        for i, terms in enumerate(sums)
+    ]
+    solved = dict(enumerate(rows, start=len(variables)))
+    while negative := [k for k, row in solved.items() if row[-1] < 0]:
+        pivot = solved.pop(min(negative))
+        entering = next((k for k, x in enumerate(pivot[:-1]) if x < 0), None)
+        if entering is None:
+            return False
+        pivot = [x / pivot[entering] for x in pivot]
+        solved = {k: subtract(row, row[entering], pivot) for k, row in solved.items()}
+        solved[entering] = pivot
+
+    values = Counter()
+    for k, (name, sign) in enumerate(variables):
+        if k in solved:
+            values[name] += sign * solved[k][-1]
+    return all(dot(terms, values) > 0 for terms in sums)

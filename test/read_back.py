@@ -6,7 +6,7 @@ from collections import Counter
 from fractions import Fraction
 
 from plain_statics import Model, can_hold
-from report_check import check_report
+from report_check import check_bar_verdict, check_report
 
 
 def random_model(rng):
@@ -36,8 +36,11 @@ def main():
     for seed in range(int(sys.argv[1]) if sys.argv[1:] else 300):
         model = random_model(random.Random(seed))
         try:
-            for case, verdict in check_report(model):
-                assert (verdict != "FALLS") == can_hold(case)
+            verdicts = check_report(model)
+            for bar in model.bars():
+                check_bar_verdict(model, bar, verdicts[bar])
+            for removed, verdict in verdicts.items():
+                assert (verdict != "FALLS") == can_hold(model.without(removed))
                 seen[verdict] += 1
         except Exception:
             print(f"The report is wrong for this model:\n{model.text}")

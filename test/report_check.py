@@ -7,7 +7,20 @@ import re
 import subprocess
 from fractions import Fraction
 
-from plain_statics import at_joint, dot, eliminate, is_balanced, is_cable, rank, vector
+from plain_statics import (
+    at_joint, can_all_be_positive, dot, eliminate, is_balanced, is_cable, rank, vector,
+)
+
+WHOLE_CONCLUSIONS = {
+    "STANDS": "The whole structure stands.",
+    "MOVABLE": "The whole structure balances its loads, but it can move.",
+    "FALLS": "The whole structure falls, even before any member is removed.",
+}
+REMOVAL_CONCLUSIONS = {
+    "STANDS": "the rest holds its shape",
+    "MOVABLE": "the rest balances, but can move",
+    "FALLS": "can't be removed",
+}
 
 
 def table(paragraph):
@@ -31,9 +44,15 @@ def check_decimal(text, value, square=1):
 
 def check_free_motion(model, heading, paragraph):
     motion = {}
-    for joint, _, exact in table(paragraph):
-        motion |= at_joint(joint, vector(exact[1:-1].split(", ")))
+    for joint, rounded, exact in table(paragraph):
+        parts = vector(exact[1:-1].split(", "))
+        assert any(parts.values())
+        for decimal, part in zip(rounded[1:-1].split(", "), parts.values(), strict=True):
+            check_decimal(decimal, part)
+        motion |= at_joint(joint, parts)
+    assert motion.keys() <= set(model.rows) and max(map(abs, motion.values())) == 1
     slackened = re.findall(r"cable [\w.-]*\w", heading)
+    assert slackened == [name for name in model.columns if name in slackened]
     for name, column in model.columns.items():
         assert dot(column, motion) > 0 if name in slackened else dot(column, motion) == 0
     return motion, slackened
@@ -66,11 +85,22 @@ def check_forces(model, paragraph):
     return sums, slack
 
 
+def check_cables_can_be_taut(sums, slack):
+    """Then the redundant members are free to vary, so each relation's force really is undetermined.
+
+    A cable whose constant is positive stays taut so long as they vary little enough.
+    """
+    cables = [terms for name, terms in sums.items() if is_cable(name) and name not in slack]
+    assert all(terms.get(None, 0) >= 0 for terms in cables)
+    assert can_all_be_positive([terms for terms in cables if None not in terms])
+
+
 def check_solution(model, verdict, paragraphs):
     def headed(prefix):
         return [paragraph for paragraph in paragraphs if paragraph.startswith(prefix)]
 
     sums, slack = check_forces(model, headed("Forces")[0])
+    check_cables_can_be_taut(sums, slack)
 
     # The relations and the locked-in stresses agree, balance, and leave nothing out.
     stresses = []
@@ -89,12 +119,14 @@ def check_solution(model, verdict, paragraphs):
     for paragraph in headed("Free motion"):
         motion, slackened = check_free_motion(model, paragraph.splitlines()[0], paragraph)
         assert dot(motion, model.loads) == 0
+        assert ("this way only" if slackened else "either way") in paragraph
         ever_slackened.update(slackened)
         if not slackened:
             mechanisms.append(motion)
     assert len(mechanisms) == rank(mechanisms) == len(model.rows) - rank(model.columns.values())
     assert ever_slackened == slack
     assert (verdict == "STANDS") == (not mechanisms and not slack)
+    assert (verdict == "MOVABLE") == bool(headed("The loads balance, but the structure can move"))
 
 
 def check_section(model, verdict, body):
@@ -103,24 +135,44 @@ def check_section(model, verdict, body):
         motion, slackened = check_free_motion(model, *paragraphs)
         assert dot(motion, model.loads) > 0
         assert bool(slackened) == (eliminate(model.columns, model.loads)[1] is not None)
+        assert ("would have to push" if slackened else "No forces can balance") in paragraphs[0]
     else:
         check_solution(model, verdict, paragraphs)
 
 
-def check_report(model):
-    """Returns each case, as a model of its own, with its verdict. The whole structure is first."""
-    run = subprocess.run([os.environ["PROGRAM"]], input=model.text, capture_output=True, text=True)
-    assert run.stderr == "", run.stderr
-    details, summary = run.stdout.split("== Summary ==")
-    sections = re.findall(r"== (?:Whole structure|Without (.*)): (\w+) ==\n((?:(?!==).*\n)*)", details)
-    verdicts = dict(re.findall(r"  (\w+ \S+) +([A-Z]+)", summary))
-    assert list(verdicts) == model.members()
-    assert [removed for removed, _, _ in sections] == ["", *filter(is_cable, model.columns)]
-    verdicts[""] = sections[0][1]
-    assert run.returncode == (0 if verdicts[""] == "STANDS" else 1)
+def run(model, *options):
+    """Returns the exit code, each section's removed member, verdict and text, and the summary."""
+    command = [os.environ["PROGRAM"], *options]
+    result = subprocess.run(command, input=model.text, capture_output=True, text=True)
+    assert result.stderr == "", result.stderr
+    details, summary = result.stdout.split("== Summary ==\n\n")
+    section = r"== (?:Whole structure|Without (.*)): (\w+) ==\n((?:(?!==).*\n)*)"
+    return result.returncode, re.findall(section, details), summary
 
-    cases = {"": model} | {member: model.without(member) for member in model.members()}
+
+def check_report(model):
+    """Returns the verdict without each member. The whole structure's is under the empty name."""
+    exit_code, sections, summary = run(model)
+    assert run(model, "--summary") == (exit_code, [], summary)
+    assert [removed for removed, _, _ in sections] == ["", *filter(is_cable, model.columns)]
+
+    verdicts = {"": sections[0][1]}
+    assert summary.startswith(WHOLE_CONCLUSIONS[verdicts[""]])
+    assert exit_code == (0 if verdicts[""] == "STANDS" else 1)
+    for member, verdict, conclusion in re.findall(r"  (\w+ \S+) +([A-Z]+) +(.*)", summary):
+        assert member not in verdicts and conclusion == REMOVAL_CONCLUSIONS[verdict]
+        verdicts[member] = verdict
+    assert list(verdicts) == ["", *model.members()]
+
     for removed, verdict, body in sections:
         assert verdict == verdicts[removed]
-        check_section(cases[removed], verdict, body)
-    return [(case, verdicts[removed]) for removed, case in cases.items()]
+        check_section(model.without(removed), verdict, body)
+    return verdicts
+
+
+def check_bar_verdict(model, bar, verdict):
+    """A bar's removal has no section, so this gets one from a model that never had the bar."""
+    smaller = model.without(bar)
+    _, ((_, afresh, body), *_), _ = run(smaller)
+    check_section(smaller, afresh, body)
+    assert verdict == afresh
