@@ -1,9 +1,10 @@
 #!/usr/bin/env python3
-"""Runs the built program on a tall lattice tower. An optional argument sets the number of stories."""
-import os
+"""Reads back the report for a tall lattice tower. An optional argument sets the number of stories."""
 import random
-import subprocess
 import sys
+
+from plain_statics import Model
+from report_check import check_bar_verdict, check_report, run
 
 CORNERS = [(0, 0), (4, 0), (4, 4), (0, 4)]
 
@@ -28,11 +29,14 @@ def tower(stories):
 
 
 stories = int(sys.argv[1]) if sys.argv[1:] else 6
-model = "\n".join(tower(stories))
-run = subprocess.run([os.environ["PROGRAM"]], input=model, capture_output=True, text=True)
-assert (run.returncode, run.stderr) == (0, ""), run.stderr
-whole, *removals = run.stdout.split("== Without cable")
-assert len(removals) == 8 * stories
+model = Model("\n".join(tower(stories)))
+verdicts = check_report(model)
+assert verdicts[""] == "STANDS"
+
+# Each bar takes a run of its own, so these are just a leg and a ring at the foot and at the top.
+for bar in model.bars()[:2] + model.bars()[-2:]:
+    check_bar_verdict(model, bar, verdicts[bar])
 
 # A story adds 16 members and 12 equations.
-assert whole.count("Locked-in stress") == 4 * stories
+_, ((_, _, whole), *removals), _ = run(model)
+assert len(removals) == 8 * stories and whole.count("Locked-in stress") == 4 * stories

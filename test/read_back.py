@@ -4,6 +4,7 @@ import random
 import sys
 from collections import Counter
 from fractions import Fraction
+from itertools import product
 
 from plain_statics import Model, can_hold
 from report_check import check_bar_verdict, check_report
@@ -31,16 +32,35 @@ def random_model(rng):
     return Model("\n".join(lines))
 
 
-def main():
+def random_frame(rng):
+    """Each joint is tied to a few earlier ones, so that large frames don't just fall."""
+    axes = "xyz"[: rng.choice([2, 2, 3])]
+    grid = list(product(["-1.5", "0", "3/2", "+3"], repeat=len(axes)))
+    lines, load_chance = [], rng.choice([0, 0.1, 0.3])
+    for i, position in enumerate(rng.sample(grid, rng.randint(7, 12))):
+        lines.append(f"joint J{i} {' '.join(position)}")
+        if i < len(axes):
+            lines.append(f"support J{i}")
+            continue
+        for other in rng.sample(range(i), min(i, len(axes) + rng.randint(-1, 3))):
+            lines.append(f"{rng.choice(['bar', 'bar', 'cable'])} m{other}-{i} J{other} J{i}")
+        while rng.random() < load_chance:
+            lines.append(f"load J{i} {' '.join(rng.choice(grid))}")
+    rng.shuffle(lines)
+    return Model("\n".join(lines))
+
+
+def check_models(make_model, count, is_small):
     seen = Counter()
-    for seed in range(int(sys.argv[1]) if sys.argv[1:] else 300):
-        model = random_model(random.Random(seed))
+    for seed in range(count):
+        model = make_model(random.Random(seed))
         try:
             verdicts = check_report(model)
             for bar in model.bars():
                 check_bar_verdict(model, bar, verdicts[bar])
             for removed, verdict in verdicts.items():
-                assert (verdict != "FALLS") == can_hold(model.without(removed))
+                if is_small:
+                    assert (verdict != "FALLS") == can_hold(model.without(removed))
                 seen[verdict] += 1
         except Exception:
             print(f"The report is wrong for this model:\n{model.text}")
@@ -49,4 +69,6 @@ def main():
     print(dict(seen))
 
 
-main()
+count = int(sys.argv[1]) if sys.argv[1:] else 300
+check_models(random_model, count, is_small=True)
+check_models(random_frame, count // 10, is_small=False)
