@@ -3,9 +3,9 @@ import ./equations { AnyForces }
 import ./fraction { Fraction }
 import ./held_case { HeldCase }
 import ./integers { is_positive }
-import ./search { Equilibrium, Evidence, Stress }
+import ./search { Collapse, Equilibrium, Evidence, Stress }
 import ./statics { Case, Forces, Motion }
-import ./vectors { indexes_where, values }
+import ./vectors { entry, values }
 
 pub type Outcome =
   | falls(FreeMotion)  // The loads drive this motion.
@@ -38,8 +38,7 @@ pub fn Outcome.verdict(self) -> Verdict {
 
 pub spec fn Outcome.is_true_of(self, case: Case) -> Bool {
   match self {
-    :falls(motion) => motion.is_true_of(case)
-      and every forces: AnyForces { not case.is_held_by(forces) }
+    :falls(motion) => motion.is_collapse_of(case)
     :balances(solution) => solution.is_true_of(case)
   }
 }
@@ -47,7 +46,28 @@ pub spec fn Outcome.is_true_of(self, case: Case) -> Bool {
 spec fn FreeMotion.is_true_of(self, case: Case) -> Bool {
   case.is_free(values(@displacements))
     and @displacements.size == case.equations.rows.size
+    and @names_slackened(case)
     and any displacement in @displacements { displacement.value() != 0 }
+}
+
+// It names each cable whose ends come closer together, and nothing else.
+spec fn FreeMotion.names_slackened(self, case: Case) -> Bool {
+  @slackened == range_list(0, case.roles.size).filter(k => case.slackens(k, values(@displacements)))
+}
+
+// The loads drive the motion, so they can only be balanced if a cable that it names pushes.
+spec fn FreeMotion.is_collapse_of(self, case: Case) -> Bool {
+  @is_true_of(case)
+    and case.equations.load_work(values(@displacements)) > 0
+    and (every forces: AnyForces { not case.is_held_by(forces) })
+    and (every forces: AnyForces {
+      if case.is_balanced_by(forces) { @names_a_push(forces) }
+    })
+    and (@slackened.is_empty() or any forces: AnyForces { case.is_balanced_by(forces) })
+}
+
+spec fn FreeMotion.names_a_push(self, forces: AnyForces) -> Bool {
+  any cable in @slackened { entry(forces.numerators, cable) < 0 }
 }
 
 spec fn Solution.is_true_of(self, case: Case) -> Bool {
@@ -71,19 +91,28 @@ pub fn confirm(case: Case, evidence: Evidence) -> Outcome {
   claim result.is_true_of(case)
 
   match evidence {
-    :collapse(motion) => :falls(confirm_collapse(case, motion))
+    :collapse(found) => :falls(confirm_collapse(case, found))
     :equilibrium(found) => :balances(confirm_equilibrium(case, found))
   }
 }
 
-fn confirm_collapse(case: Case, motion: Motion) -> FreeMotion {
-  claim result.is_true_of(case)
-  claim every forces: AnyForces { not case.is_held_by(forces) }
+fn confirm_collapse(case: Case, found: Collapse) -> FreeMotion {
+  claim result.is_collapse_of(case)
 
-  free = confirm_motion(case, motion)
-  if not is_positive(case.equations.loads.dot(motion)) { panic("the loads drive a collapse") }
+  free = confirm_motion(case, found.motion)
+  if not is_positive(case.equations.loads.dot(found.motion)) { panic("the loads drive a collapse") }
+  if not free.slackened.is_empty() and not case.check_balanced_by(found.pushing) {
+    panic("cables are only named if pushing would balance the loads")
+  }
+
   prove every forces: AnyForces { not case.is_held_by(forces) } by {
-    if case.is_held_by(forces) { case.free_motion_does_no_work(forces, values(motion)) }
+    if case.is_held_by(forces) { case.free_motion_does_no_work(forces, values(found.motion)) }
+  }
+
+  prove every forces: AnyForces {
+    if case.is_balanced_by(forces) { free.names_a_push(forces) }
+  } by {
+    case.driven_motion_needs_a_push(forces, values(found.motion))
   }
 
   free
@@ -94,8 +123,15 @@ fn confirm_motion(case: Case, motion: Motion) -> FreeMotion {
 
   if motion.all(displacement => displacement.is_zero()) { panic("a motion moves some joint") }
   if not case.check_free(motion) { panic("nothing resists a motion that was found") }
-  cables = indexes_where(case.roles, role => role is :pull_only)
-  slackened = cables.filter(cable => is_positive(case.equations.columns[cable].dot(motion)))
+  var slackened = List<Size>()
+  for k, role in case.roles {
+    invariant slackened == range_list(0, k).filter(cable => case.slackens(cable, values(motion)))
+
+    if role is :pull_only and is_positive(case.equations.columns[k].dot(motion)) {
+      slackened.push(k)
+    }
+  }
+
   FreeMotion { displacements: motion, slackened }
 }
 

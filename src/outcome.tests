@@ -1,5 +1,6 @@
 import sim
 import tasks
+import ./integers { one }
 import ./samples { hanger, numbers, random_model, three_cables, whole_case }
 import ./search { Grounds, find_evidence }
 import ./tableau { Tableau }
@@ -22,6 +23,12 @@ fn equilibrium_of(model: Str) -> Equilibrium {
 fn is_refused(model: Str, evidence: Evidence) -> Bool {
   _ = tasks.isolated(() => confirm(whole_case(model), evidence).verdict()) catch _ { return true }
   false
+}
+
+// For a model with six elements, none of which carries anything.
+fn collapse_by(motion: [Int]) -> Evidence {
+  pushing = Forces { numerators: numbers([0; 6]), denominator: one }
+  :collapse(Collapse { motion: numbers(motion), pushing })
 }
 
 // Two members in a straight line, between two pins.
@@ -54,8 +61,8 @@ test "a cable that's exactly slack is the boundary between standing and falling"
 test "false evidence for a verdict is refused" {
   sim.allow_panics(4)
   expect not is_refused(hanger, :equilibrium(equilibrium_of(hanger)))
-  expect is_refused(hanger, :collapse(numbers([0, 0, 0, 0, 0, -1])))
-  expect is_refused(in_line("bar"), :collapse(numbers([0, 0, 0, 1, 0, 0])))
+  expect is_refused(hanger, collapse_by([0, 0, 0, 0, 0, -1]))
+  expect is_refused(in_line("bar"), collapse_by([0, 0, 0, 1, 0, 0]))
 
   lifted = "{hanger}\nload C 0 9"
   expect is_refused(lifted, :equilibrium(equilibrium_of(lifted.replace("cable", "bar"))))
@@ -63,6 +70,13 @@ test "false evidence for a verdict is refused" {
   // Bars would hold the unloaded joint still, but slack cables don't.
   unloaded = "{hanger}\nload C 0 8"
   expect is_refused(unloaded, :equilibrium(equilibrium_of(unloaded.replace("cable", "bar"))))
+}
+
+test "a cable isn't named as having to push if pushing wouldn't help" {
+  sim.allow_panics(1)
+  sideways = in_line("cable").replace("C 3 0", "C -1 0") + "load B 0 1"
+  expect not is_refused(sideways, collapse_by([0, 0, 0, 1, 0, 0]))
+  expect is_refused(sideways, collapse_by([0, 0, -1, 1, 0, 0]))
 }
 
 // The forces of the first `count` elements, with a question mark for each undetermined one.

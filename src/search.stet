@@ -6,9 +6,12 @@ import ./integers { is_negative, is_positive, one, zero }
 import ./statics { Forces, Motion }
 import ./tableau { Row, Tableau }
 
-pub type Evidence =
-  | collapse(Motion)  // A free motion that the loads drive.
-  | equilibrium(Equilibrium)
+pub type Evidence = collapse(Collapse) | equilibrium(Equilibrium)
+
+pub data Collapse {
+  motion: Motion,   // A free motion that the loads drive.
+  pushing: Forces,  // If that slackens any cable, these balance the loads by letting cables push.
+}
 
 pub data Equilibrium {
   taut: Forces,  // Every cable that can be in tension is.
@@ -33,13 +36,16 @@ pub type Grounds =
 // A free motion in which the loads do no work, so the cables that it slackens can't carry anything.
 type Slackening { row: Row, cables: List<Size> }
 
-pub fn find_evidence(take tableau: Tableau) -> Evidence {
+pub fn find_evidence(intact: Tableau) -> Evidence {
+  var tableau = copy intact  // The slack cables are removed from this one.
   mechanisms = tableau.unsolved_rows().map(i => tableau.rows[i].motion)
   var slackenings = List<Slackening>()
   loop {
     var row = find_obstacle(edit tableau) else break
     undo_stretching(edit row, slackenings)
-    if is_positive(row.load_work) { return :collapse(row.motion) }
+    if is_positive(row.load_work) {
+      return :collapse(Collapse { motion: row.motion, pushing: back_substitute(intact, [], one) })
+    }
 
     cables = tableau.cables().filter(cable => is_positive(row.work[cable]))
     for cable in cables { tableau.remove(cable) }

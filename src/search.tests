@@ -9,13 +9,15 @@ test "two cables share a hanging weight" {
 }
 
 test "a weight that's pushed up swings on one cable, and slackens the other" {
-  expect evidence_for("{hanger}\nload C 0 9") == :collapse(numbers([0, 0, 0, 0, -4, 3]))
+  :collapse(found) = evidence_for("{hanger}\nload C 0 9") else panic("it should fall")
+  expect found.motion == numbers([0, 0, 0, 0, -4, 3])
+  expect "{found.pushing.at(0)} {found.pushing.at(1)}" == "-1/8 -1/8"
 }
 
 test "the evidence passes the exact checks" (seed: u64) {
   case = whole_case(random_model(seed))
   match find_evidence(Tableau(case)) {
-    :collapse(motion) => {
+    :collapse(Collapse { motion, .. }) => {
       expect case.check_free(motion) and is_positive(case.equations.loads.dot(motion))
     }
     :equilibrium(found) => {

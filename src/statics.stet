@@ -54,6 +54,13 @@ pub spec fn Case.is_held_by(self, forces: AnyForces) -> Bool {
     and every k, role in @roles { role.can_carry(entry(forces.numerators, k)) }
 }
 
+// The forces would hold the case if its cables could push.
+pub spec fn Case.is_balanced_by(self, forces: AnyForces) -> Bool {
+  forces.denominator > 0 and @equations.is_balanced_by(forces) and every k, role in @roles {
+    if role is :absent { entry(forces.numerators, k) == 0 }
+  }
+}
+
 // The forces balance at each joint without any load.
 pub spec fn Case.is_locked_in(self, stress: [Int]) -> Bool {
   (every i in 0..@equations.rows.size { @equations.net_force(i, stress) == 0 })
@@ -90,6 +97,10 @@ pub spec fn Case.is_free(self, motion: [Int]) -> Bool {
     and every k, role in @roles { role.gives_way(@equations.work(k, motion)) }
 }
 
+pub spec fn Case.slackens(self, element: Int, motion: [Int]) -> Bool {
+  @roles.get(element) is some(:pull_only) and @equations.work(element, motion) > 0
+}
+
 pub spec data AnyMotion { displacements: List<Int> }
 
 pub spec fn Case.is_rigid(self) -> Bool {
@@ -105,6 +116,16 @@ pub spec fn Case.never_moves(self, row: Int) -> Bool {
 pub fn Case.check_held_by(self, forces: Forces) -> Bool {
   claim result == @is_held_by(forces.value())
 
+  for k, role in @roles {
+    if role is :pull_only and is_negative(forces.numerators[k]) { return false }
+  }
+
+  @check_balanced_by(forces)
+}
+
+pub fn Case.check_balanced_by(self, forces: Forces) -> Bool {
+  claim result == @is_balanced_by(forces.value())
+
   if not is_positive(forces.denominator) { return false }
   for i, row in @equations.rows {
     load = @equations.loads.entries[i].mul(forces.denominator)
@@ -112,7 +133,6 @@ pub fn Case.check_held_by(self, forces: Forces) -> Bool {
   }
 
   for k, role in @roles {
-    if role is :pull_only and is_negative(forces.numerators[k]) { return false }
     if role is :absent and not forces.numerators[k].is_zero() { return false }
   }
 
@@ -159,4 +179,16 @@ pub proof fn Case.free_motion_does_no_work(self, forces: AnyForces, motion: [Int
   // These terms and the loads' work add up to zero, and none of them is negative.
   prove terms.sum() == 0
   prove every k in 0..@roles.size { terms[k] == 0 }
+}
+
+// If the loads drive a free motion, only a push in a cable that it slackens can take up their work.
+pub proof fn Case.driven_motion_needs_a_push(self, forces: AnyForces, motion: [Int]) {
+  require @is_balanced_by(forces), @is_free(motion), @equations.load_work(motion) > 0
+  claim any k in 0..@roles.size { @slackens(k, motion) and entry(forces.numerators, k) < 0 }
+
+  elements = range_list(0, @roles.size)
+  terms = elements.map(k => entry(forces.numerators, k) * @equations.work(k, motion))
+  @equations.virtual_work(forces, motion)
+  prove terms.sum() < 0
+  prove any k in 0..@roles.size { terms[k] < 0 }
 }
