@@ -36,7 +36,7 @@ pub fn Analysis.solve(self, removed: Size?) -> Outcome {
   }
 
   // Otherwise, some forces do hold it.
-  claim if result is :balances(solution) { @is_held_by(solution.base.value(), removed) }
+  claim if result is :balances(solution) { @is_held_by(solution.relations.base.value(), removed) }
 
   // No value is invented: whatever holds the structure agrees with each one that's given.
   claim if result is :balances(solution) {

@@ -31,7 +31,7 @@ test "removing a member is the same as never having had it" (seed: u32) {
       expect outcome.verdict() == afresh.verdict()
       if outcome is :balances(solution) and afresh is :balances(expected) {
         expect solution.forces[..member] + solution.forces[member + 1..] == expected.forces
-        expect solution.stresses.size == expected.stresses.size
+        expect solution.relations.stresses.size == expected.relations.stresses.size
       }
     }
   }

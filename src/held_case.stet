@@ -69,6 +69,30 @@ fn check_engaged(case: Case, taut: Forces, one_way_motions: [Motion], element: S
   false
 }
 
+// The engaged elements balance the loads by themselves, though a cable among them may push.
+pub spec fn HeldCase.is_balanced_by(self, forces: AnyForces) -> Bool {
+  @case.is_balanced_by(forces) and @uses_only_engaged(forces.numerators)
+}
+
+// The stress is locked in, and needs no force in a slack cable.
+pub spec fn HeldCase.can_be_present(self, stress: [Int]) -> Bool {
+  @case.is_locked_in(stress) and @uses_only_engaged(stress)
+}
+
+spec fn HeldCase.uses_only_engaged(self, unknowns: [Int]) -> Bool {
+  every k, engaged in @is_engaged { engaged or entry(unknowns, k) == 0 }
+}
+
+pub fn HeldCase.check_can_be_present(self, stress: Forces) -> Bool {
+  claim result == @can_be_present(values(stress.numerators))
+
+  for k, engaged in @is_engaged {
+    if not engaged and not stress.numerators[k].is_zero() { return false }
+  }
+
+  @case.check_locked_in(stress)
+}
+
 // Returns the force in an element that isn't engaged, which is zero.
 pub fn HeldCase.idle_force(self, element: Size) -> Fraction {
   claim @case.determines(element, result)

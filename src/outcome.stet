@@ -3,8 +3,9 @@ import ./equations { AnyForces }
 import ./fraction { Fraction }
 import ./held_case { HeldCase }
 import ./integers { is_positive }
-import ./search { Collapse, Equilibrium, Evidence, Stress }
-import ./statics { Case, Forces, Motion }
+import ./relations { Relations }
+import ./search { Collapse, Equilibrium, Evidence }
+import ./statics { Case, Motion }
 import ./vectors { entry, values }
 
 pub type Outcome =
@@ -17,11 +18,7 @@ pub data FreeMotion { displacements: Motion, slackened: List<Size> }
 pub data Solution {
   forces: List<Force>,  // One for each element.
   motions: List<FreeMotion>,
-  stresses: List<Stress>,
-
-  // The locked-in stresses are added to this. It's just one of the ways to hold the case, so it
-  // mustn't be shown as the value of an undetermined force.
-  base: Forces,
+  relations: Relations,
 }
 
 // A member's tension divided by its length, or a support's reaction.
@@ -71,8 +68,7 @@ spec fn FreeMotion.names_a_push(self, forces: AnyForces) -> Bool {
 }
 
 spec fn Solution.is_true_of(self, case: Case) -> Bool {
-  case.is_held_by(@base.value())
-    and (every stress in @stresses { case.is_locked_in(values(stress.forces.numerators)) })
+  @relations.is_true_of(case)
     and @forces.size == case.roles.size
     and (every element, force in @forces { force.is_true_of(case, element) })
     and (every motion in @motions { motion.is_true_of(case) })
@@ -145,13 +141,10 @@ fn confirm_equilibrium(case: Case, found: Equilibrium) -> Solution {
     panic("each alternative holds the case")
   }
 
-  if not case.check_held_by(found.base) { panic("the base forces hold the case") }
-  if not found.stresses.all(stress => case.check_locked_in(stress.forces)) {
-    panic("each locked-in stress balances")
-  }
-
+  relations = Relations { base: found.base, stresses: found.stresses }
+  relations.confirm(held)
   forces = List.filled_by(case.roles.size, element => confirm_force(held, found, element))
-  Solution { forces, motions, stresses: found.stresses, base: found.base }
+  Solution { forces, motions, relations }
 }
 
 fn confirm_force(held: HeldCase, found: Equilibrium, element: Size) -> Force {

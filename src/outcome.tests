@@ -1,8 +1,9 @@
 import sim
 import tasks
 import ./integers { one }
-import ./samples { hanger, numbers, random_model, three_cables, whole_case }
-import ./search { Grounds, find_evidence }
+import ./samples { equilibrium_of, hanger, numbers, random_model, three_cables, whole_case }
+import ./search { Grounds, Stress, find_evidence }
+import ./statics { Forces }
 import ./tableau { Tableau }
 
 fn solved(model: Str) -> Outcome {
@@ -13,11 +14,6 @@ fn solved(model: Str) -> Outcome {
 fn solution_of(model: Str) -> Solution {
   :balances(solution) = solved(model) else panic("it should balance")
   solution
-}
-
-fn equilibrium_of(model: Str) -> Equilibrium {
-  :equilibrium(found) = find_evidence(Tableau(whole_case(model))) else panic("it should balance")
-  found
 }
 
 fn is_refused(model: Str, evidence: Evidence) -> Bool {
@@ -101,10 +97,10 @@ test "unloaded cables that can be tightened against each other aren't given zero
 }
 
 test "a locked-in stress has 1 in its redundant member, and includes the reactions" {
-  [stress] = solution_of(in_line("cable")).stresses else panic("there should be just one")
+  [stress] = solution_of(in_line("cable")).relations.stresses else panic("there should be just one")
   expect stress.redundant == 1
   expect stress.forces.numerators == numbers([2, 1, -2, 0, 2, 0])
-  expect solution_of(hanger).stresses.is_empty()
+  expect solution_of(hanger).relations.stresses.is_empty()
 }
 
 test "a locked-in stress or a base that doesn't balance is refused" {

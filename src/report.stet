@@ -3,6 +3,7 @@ import unicode { Align }
 import ./fraction { Fraction }
 import ./integers { zero }
 import ./outcome { Force, FreeMotion, Outcome, Solution, Verdict }
+import ./relations { Relations }
 import ./rounding { decimal, decimal_times_root }
 import ./search { Stress }
 import ./structure { Element, Structure, axis_names }
@@ -73,7 +74,7 @@ fn solution_paragraphs(structure: Structure, removed: Size?, solution: Solution)
   }
 
   paragraphs.push(force_paragraph(structure, removed, solution))
-  for i, stress in solution.stresses {
+  for i, stress in solution.relations.stresses {
     heading =
       "Locked-in stress {i + 1}, which may be added in any amount that leaves no cable pushing"
     paragraphs.push("{heading}:\n{stress_table(structure, stress)}")
@@ -102,7 +103,7 @@ fn force_paragraph(structure: Structure, removed: Size?, solution: Solution) -> 
         force_text(structure, element, value),
         equation(element, value.text()),
       ]
-      :undetermined => ["undetermined", "", relation(structure, solution, index)]
+      :undetermined => ["undetermined", "", relation(structure, solution.relations, index)]
     }
 
     rows.push([describe(structure, index)] + cells)
@@ -132,12 +133,12 @@ fn force_text(structure: Structure, element: Element, value: Fraction) -> Text {
 }
 
 // Gives an undetermined force in terms of the redundant ones, as in "q = 2 - 1/2 * q(stay)".
-fn relation(structure: Structure, solution: Solution, index: Size) -> Text {
-  if solution.stresses.any(stress => stress.redundant == index) { return "depends on stiffness" }
+fn relation(structure: Structure, relations: Relations, index: Size) -> Text {
+  if relations.stresses.any(stress => stress.redundant == index) { return "depends on stiffness" }
 
-  constant = solution.base.at(index)
+  constant = relations.base.at(index)
   var sum: Text = if constant.is_zero() { "" } else { constant.text() }
-  for stress in solution.stresses {
+  for stress in relations.stresses {
     factor = stress.forces.at(index)
     if factor.is_zero() { continue }
     if not sum.is_empty() {

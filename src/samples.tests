@@ -2,8 +2,10 @@
 import big { Integer }
 import random
 import ./model_file
+import ./search { Equilibrium, find_evidence }
 import ./statics { Case }
 import ./structure { axis_names }
+import ./tableau { Tableau }
 
 // A weight that hangs from two cables.
 pub const hanger = """
@@ -23,6 +25,11 @@ pub const three_cables = "joint D 0 4\ncable middle D C\n{hanger}\nsupport D"
 pub fn numbers(values: [Int]) -> List<Integer> { values.map(value => Integer.from_int(value)) }
 
 pub fn whole_case(model: Str) -> Case { model_file.parse(model).whole_case() }
+
+pub fn equilibrium_of(model: Str) -> Equilibrium {
+  :equilibrium(found) = find_evidence(Tableau(whole_case(model))) else panic("it should balance")
+  found
+}
 
 // A model on a small grid, where joints often line up and forces often cancel.
 pub fn random_model(seed: u64) -> Text {

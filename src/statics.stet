@@ -22,6 +22,8 @@ pub spec fn Forces.value(self) -> AnyForces {
   AnyForces { numerators: values(@numerators), denominator: @denominator.value() }
 }
 
+pub spec fn Forces.numerator(self, element: Int) -> Int { entry(values(@numerators), element) }
+
 pub fn Forces.at(self, element: Size) -> Fraction { Fraction(@numerators[element], @denominator) }
 
 pub fn Forces.differs_at(self, element: Size, other: Forces) -> Bool {
@@ -87,7 +89,7 @@ pub spec fn Case.leaves_open(self, element: Int) -> Bool {
   }
 }
 
-spec fn differ_at(element: Int, a: AnyForces, b: AnyForces) -> Bool {
+pub spec fn differ_at(element: Int, a: AnyForces, b: AnyForces) -> Bool {
   entry(a.numerators, element) * b.denominator != entry(b.numerators, element) * a.denominator
 }
 

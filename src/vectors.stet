@@ -9,6 +9,34 @@ pub spec fn dot(a: [Int], b: [Int]) -> Int {
   range_list(0, a.size).sum(index => entry(a, index) * entry(b, index))
 }
 
+// x times a, plus y times b.
+pub spec fn weighted_sum(x: Int, a: [Int], y: Int, b: [Int]) -> [Int] {
+  range_list(0, max(a.size, b.size)).map(index => x * entry(a, index) + y * entry(b, index))
+}
+
+pub proof fn entry_of_weighted_sum(x: Int, a: [Int], y: Int, b: [Int], index: Int) {
+  about entry(weighted_sum(x, a, y, b), index)
+  claim entry(weighted_sum(x, a, y, b), index) == x * entry(a, index) + y * entry(b, index)
+}
+
+pub proof fn dot_is_linear(vector: [Int], x: Int, a: [Int], y: Int, b: [Int]) {
+  claim dot(vector, weighted_sum(x, a, y, b)) == x * dot(vector, a) + y * dot(vector, b)
+
+  indexes = range_list(0, vector.size)
+  sum_scaled(
+    indexes,
+    x,
+    i => entry(vector, i) * entry(a, i),
+    i => x * entry(vector, i) * entry(a, i),
+  )
+  sum_scaled(
+    indexes,
+    y,
+    i => entry(vector, i) * entry(b, i),
+    i => y * entry(vector, i) * entry(b, i),
+  )
+}
+
 pub fn indexes_where<T>(items: [T], is_wanted: fn(T) -> Bool) -> List<Size> {
   var indexes = List<Size>()
   for index, item in items {

@@ -1,0 +1,192 @@
+// The report gives the forces as relations: a base, plus each locked-in stress times the force in
+// that stress's redundant element. This checks them, and proves what they say.
+import ./equations { AnyForces }
+import ./held_case { HeldCase }
+import ./integers { is_positive }
+import ./search { Stress }
+import ./statics { Case, Forces, differ_at }
+import ./vectors { entry, values, weighted_sum }
+
+pub data Relations {
+  // It's just one of the ways to hold the case, so it mustn't be shown as the value of an
+  // undetermined force.
+  base: Forces,
+  stresses: List<Stress>,
+}
+
+// What the relations come to when each redundant element has its force from `chosen`.
+pub spec fn Relations.evaluate(self, chosen: AnyForces) -> AnyForces {
+  superpose(@base.value(), @stresses, chosen)
+}
+
+spec fn superpose(base: AnyForces, stresses: [Stress], chosen: AnyForces) -> AnyForces {
+  last = stresses.last() else return base
+  add_stress(superpose(base, stresses[..stresses.size - 1], chosen), last, chosen)
+}
+
+spec fn add_stress(forces: AnyForces, stress: Stress, chosen: AnyForces) -> AnyForces {
+  scale = chosen.denominator * stress.forces.denominator.value()
+  amount = entry(chosen.numerators, stress.redundant) * forces.denominator
+  AnyForces {
+    numerators: weighted_sum(scale, forces.numerators, amount, values(stress.forces.numerators)),
+    denominator: scale * forces.denominator,
+  }
+}
+
+pub spec fn Relations.is_true_of(self, case: Case) -> Bool {
+  case.is_held_by(@base.value())
+    and (every stress in @stresses { case.is_locked_in(values(stress.forces.numerators)) })
+    and is_in_solved_form(@base.value(), @stresses)
+    and every chosen: AnyForces {
+      if chosen.denominator > 0 { @balance_for(case, chosen) }
+    }
+}
+
+// Each redundant element has 1 in its own stress, and 0 in the others and in the base.
+spec fn is_in_solved_form(base: AnyForces, stresses: [Stress]) -> Bool {
+  every i, stress in stresses {
+    stress.forces.denominator.value() > 0
+      and stress.forces.numerator(stress.redundant) == stress.forces.denominator.value()
+      and entry(base.numerators, stress.redundant) == 0
+      and every j, other in stresses { i == j or other.forces.numerator(stress.redundant) == 0 }
+  }
+}
+
+// The relations give the redundant elements the forces that were chosen, and each joint balances.
+spec fn Relations.balance_for(self, case: Case, chosen: AnyForces) -> Bool {
+  case.is_balanced_by(@evaluate(chosen))
+    and every stress in @stresses { not differ_at(stress.redundant, @evaluate(chosen), chosen) }
+}
+
+// Panics if the relations are wrong, which only a bug in the search could cause.
+pub fn Relations.confirm(self, held: HeldCase) {
+  claim @is_true_of(held.case)
+
+  if not held.case.check_held_by(@base) { panic("the base forces hold the case") }
+  if not @stresses.all(stress => held.check_can_be_present(stress.forces)) {
+    panic("each locked-in stress balances, without any slack cable")
+  }
+
+  if not @check_solved_form() {
+    panic("a redundant element has a force in just its own stress")
+  }
+
+  prove every chosen: AnyForces {
+    if chosen.denominator > 0 { @balance_for(held.case, chosen) }
+  } by {
+    superposed_forces_balance(held, @base.value(), @stresses, chosen)
+    redundant_forces_are_as_chosen(@base.value(), @stresses, chosen)
+  }
+}
+
+fn Relations.check_solved_form(self) -> Bool {
+  claim result == is_in_solved_form(@base.value(), @stresses)
+
+  for i, stress in @stresses {
+    Stress { redundant, forces } = stress
+    if not is_positive(forces.denominator) { return false }
+    if forces.numerators[redundant].compare(forces.denominator) != 0 { return false }
+    if not @base.numerators[redundant].is_zero() { return false }
+    for j, other in @stresses {
+      if i != j and not other.forces.numerators[redundant].is_zero() { return false }
+    }
+  }
+
+  true
+}
+
+proof fn superposed_forces_balance(
+  held: HeldCase,
+  base: AnyForces,
+  stresses: [Stress],
+  chosen: AnyForces,
+) {
+  require held.is_balanced_by(base), chosen.denominator > 0
+  require every stress in stresses {
+    stress.forces.denominator.value() > 0 and held.can_be_present(values(stress.forces.numerators))
+  }
+
+  claim held.is_balanced_by(superpose(base, stresses, chosen))
+
+  if stresses.last() is some(last) {
+    earlier = stresses[..stresses.size - 1]
+    before = superpose(base, earlier, chosen)
+    superposed_forces_balance(held, base, earlier, chosen)
+    added_stress_keeps_balance(held, before, last, chosen)
+  }
+}
+
+proof fn added_stress_keeps_balance(
+  held: HeldCase,
+  forces: AnyForces,
+  stress: Stress,
+  chosen: AnyForces,
+) {
+  require held.is_balanced_by(forces), held.can_be_present(values(stress.forces.numerators))
+  require chosen.denominator > 0, stress.forces.denominator.value() > 0
+  claim held.is_balanced_by(add_stress(forces, stress, chosen))
+
+  equations = held.case.equations
+  sum = add_stress(forces, stress, chosen)
+  prove every row in 0..equations.rows.size {
+    equations.net_force(row, sum.numerators) + sum.denominator * equations.load(row) == 0
+  } by {
+    vectors.dot_is_linear(
+      values(equations.rows[row].entries),
+      chosen.denominator * stress.forces.denominator.value(),
+      forces.numerators,
+      entry(chosen.numerators, stress.redundant) * forces.denominator,
+      values(stress.forces.numerators),
+    )
+  }
+}
+
+proof fn unstressed_force_is_base(
+  base: AnyForces,
+  stresses: [Stress],
+  chosen: AnyForces,
+  element: Int,
+) {
+  require every stress in stresses { stress.forces.numerator(element) == 0 }
+  claim not differ_at(element, superpose(base, stresses, chosen), base)
+
+  if stresses.size > 0 {
+    unstressed_force_is_base(base, stresses[..stresses.size - 1], chosen, element)
+  }
+}
+
+proof fn redundant_forces_are_as_chosen(base: AnyForces, stresses: [Stress], chosen: AnyForces) {
+  require base.denominator > 0, is_in_solved_form(base, stresses)
+  claim every stress in stresses {
+    not differ_at(stress.redundant, superpose(base, stresses, chosen), chosen)
+  }
+
+  if stresses.last() is some(last) {
+    earlier = stresses[..stresses.size - 1]
+    redundant_forces_are_as_chosen(base, earlier, chosen)
+    unstressed_force_is_base(base, earlier, chosen, last.redundant)
+    before = superpose(base, earlier, chosen)
+    prove entry(before.numerators, last.redundant) == 0
+    prove every i, stress in stresses {
+      not differ_at(stress.redundant, add_stress(before, last, chosen), chosen)
+    } by {
+      if i < earlier.size {
+        prove earlier[i] == stress
+        stress_keeps_choice(before, last, chosen, stress.redundant)
+      } else {
+        stress_makes_choice(before, last, chosen)
+      }
+    }
+  }
+}
+
+proof fn stress_makes_choice(forces: AnyForces, stress: Stress, chosen: AnyForces) {
+  require entry(forces.numerators, stress.redundant) == 0
+  require stress.forces.numerator(stress.redundant) == stress.forces.denominator.value()
+  claim not differ_at(stress.redundant, add_stress(forces, stress, chosen), chosen)
+}
+
+proof fn stress_keeps_choice(forces: AnyForces, stress: Stress, chosen: AnyForces, element: Int) {
+  require stress.forces.numerator(element) == 0, not differ_at(element, forces, chosen)
+  claim not differ_at(element, add_stress(forces, stress, chosen), chosen)
+}
