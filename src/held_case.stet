@@ -2,9 +2,8 @@
 // evidence that it's given, and panics if that's wrong, which only a bug in the search could cause.
 import big { Integer }
 import ./equations { AnyForces }
-import ./fraction { Fraction }
-import ./statics { AnyMotion, Case, Forces, Motion }
-import ./vectors { entry, values }
+import ./statics { AnyMotion, Case, Forces, Motion, differ_at }
+import ./vectors { entry, values, weighted_sum }
 
 // An element is *engaged* if it's a support, a bar, or a cable that can be in tension.
 pub type HeldCase { pub readonly case: Case, taut: Forces, is_engaged: List<Bool> }
@@ -93,60 +92,87 @@ pub fn HeldCase.check_can_be_present(self, stress: Forces) -> Bool {
   @case.check_locked_in(stress)
 }
 
-// Returns the force in an element that isn't engaged, which is zero.
-pub fn HeldCase.idle_force(self, element: Size) -> Fraction {
-  claim @case.determines(element, result)
-
-  if @is_engaged[element] { panic("an idle element isn't engaged") }
-  Fraction(Integer.from_int(0), Integer.from_int(1))
+// Once the redundant elements have their forces, there's only one for this element.
+pub spec fn HeldCase.is_settled_by(self, element: Int, is_redundant: [Bool]) -> Bool {
+  every a: AnyForces {
+    every b: AnyForces {
+      if @is_balanced_by(a) and @is_balanced_by(b) and agree_on(is_redundant, a, b) {
+        not differ_at(element, a, b)
+      }
+    }
+  }
 }
 
-// Finds an element's force by virtual work, from a motion in which no other engaged one does any.
-pub fn HeldCase.isolated_force(self, element: Size, motion: Motion) -> Fraction {
-  claim @case.determines(element, result)
+pub spec fn agree_on(is_redundant: [Bool], a: AnyForces, b: AnyForces) -> Bool {
+  every k, redundant in is_redundant { not redundant or not differ_at(k, a, b) }
+}
 
-  equations = @case.equations
+// An engaged element that isn't redundant needs a motion in which it does work, and no other such
+// element does. Virtual work then gives its force.
+pub fn HeldCase.confirm_settled(self, element: Size, is_redundant: [Bool], isolation: Motion?) {
+  require is_redundant.size == @case.roles.size
+  claim @is_settled_by(element, is_redundant)
+
+  if is_redundant[element] or not @is_engaged[element] { return }
+  motion = isolation else panic("an element that isn't redundant is isolated by some motion")
   for k, engaged in @is_engaged {
-    if engaged and k != element and not equations.columns[k].dot(motion).is_zero() {
+    if not engaged or is_redundant[k] { continue }
+    if @case.equations.columns[k].dot(motion).is_zero() == (k == element) {
       panic("a motion isolates just one element")
     }
   }
 
-  force = Fraction(equations.loads.dot(motion).neg(), equations.columns[element].dot(motion))
-  prove every forces: AnyForces {
-    if @case.is_held_by(forces) {
-      force.equals(entry(forces.numerators, element), forces.denominator)
+  prove every a: AnyForces {
+    every b: AnyForces {
+      if @is_balanced_by(a) and @is_balanced_by(b) and agree_on(is_redundant, a, b) {
+        not differ_at(element, a, b)
+      }
     }
   } by {
-    @motion_fixes_force(element, values(motion), force, forces)
+    @motion_settles_force(element, is_redundant, values(motion), a, b)
   }
-
-  force
 }
 
-proof fn HeldCase.motion_fixes_force(
+proof fn HeldCase.motion_settles_force(
   self,
   element: Int,
+  is_redundant: [Bool],
   motion: [Int],
-  force: Fraction,
-  forces: AnyForces,
+  a: AnyForces,
+  b: AnyForces,
 ) {
-  require 0 <= element < @is_engaged.size, @case.is_held_by(forces)
+  require 0 <= element < @is_engaged.size, is_redundant.size == @is_engaged.size
+  require @is_balanced_by(a), @is_balanced_by(b), agree_on(is_redundant, a, b)
   require every k, engaged in @is_engaged {
-    if engaged and k != element { @case.equations.work(k, motion) == 0 }
+    if engaged and not is_redundant[k] { (@case.equations.work(k, motion) != 0) == (k == element) }
   }
 
-  require @case.equations.work(element, motion) != 0
-  require force.equals(-@case.equations.load_work(motion), @case.equations.work(element, motion))
-  claim force.equals(entry(forces.numerators, element), forces.denominator)
+  claim not differ_at(element, a, b)
 
+  // The difference between the two needs no load, so it does no work in all.
   equations = @case.equations
-  equations.virtual_work(forces, motion)
+  difference = weighted_sum(b.denominator, a.numerators, -a.denominator, b.numerators)
+  prove every row in 0..equations.rows.size { equations.net_force(row, difference) == 0 } by {
+    vectors.dot_is_linear(
+      values(equations.rows[row].entries),
+      b.denominator,
+      a.numerators,
+      -a.denominator,
+      b.numerators,
+    )
+  }
+
+  equations.virtual_work(AnyForces { numerators: difference, denominator: 0 }, motion)
+  prove every k in 0..equations.columns.size {
+    k == element or entry(difference, k) == 0 or equations.work(k, motion) == 0
+  }
+
   sum_of_one_term(
     equations.columns.size,
     element,
-    k => entry(forces.numerators, k) * equations.work(k, motion),
+    k => entry(difference, k) * equations.work(k, motion),
   )
+  prove entry(difference, element) == 0
 }
 
 // For each row, `restraints` has forces in the engaged elements that act along that row's axis at

@@ -71,6 +71,7 @@ spec fn Solution.is_true_of(self, case: Case) -> Bool {
   @relations.is_true_of(case)
     and @forces.size == case.roles.size
     and (every element, force in @forces { force.is_true_of(case, element) })
+    and (every element, force in @forces { (force is :undetermined) == @relations.vary(element) })
     and (every motion in @motions { motion.is_true_of(case) })
     and (@motions.size > 0 or case.is_rigid())
 }
@@ -142,25 +143,23 @@ fn confirm_equilibrium(case: Case, found: Equilibrium) -> Solution {
   }
 
   relations = Relations { base: found.base, stresses: found.stresses }
-  relations.confirm(held)
-  forces = List.filled_by(case.roles.size, element => confirm_force(held, found, element))
+  relations.confirm(held, found.isolations)
+  forces =
+    List.filled_by(case.roles.size, element => confirm_force(case, found, relations, element))
   Solution { forces, motions, relations }
 }
 
-fn confirm_force(held: HeldCase, found: Equilibrium, element: Size) -> Force {
-  proved require held.case.is_held_by(found.taut.value())
-  proved require every forces in found.alternatives { held.case.is_held_by(forces.value()) }
-  claim result.is_true_of(held.case, element)
+fn confirm_force(case: Case, found: Equilibrium, relations: Relations, element: Size) -> Force {
+  proved require case.is_held_by(found.taut.value()), relations.is_true_of(case)
+  proved require every forces in found.alternatives { case.is_held_by(forces.value()) }
+  claim result.is_true_of(case, element) and (result is :undetermined) == relations.vary(element)
 
-  match found.grounds[element] {
-    :idle => :determined(held.idle_force(element))
-    :isolated_by(motion) => :determined(held.isolated_force(element, motion))
-    :differs_in(alternative) => {
-      if not found.taut.differs_at(element, found.alternatives[alternative]) {
-        panic("an undetermined force differs between two solutions")
-      }
+  stress = relations.stresses.find_where(each => not each.forces.numerators[element].is_zero())
+    else return :determined(relations.unstressed_force(case, element))
 
-      :undetermined
-    }
+  if not found.taut.differs_at(element, found.alternatives[stress]) {
+    panic("an undetermined force differs between two solutions")
   }
+
+  :undetermined
 }

@@ -2,7 +2,7 @@ import sim
 import tasks
 import ./integers { one }
 import ./samples { equilibrium_of, hanger, numbers, random_model, three_cables, whole_case }
-import ./search { Grounds, Stress, find_evidence }
+import ./search { Stress, find_evidence }
 import ./statics { Forces }
 import ./tableau { Tableau }
 
@@ -114,16 +114,18 @@ test "a locked-in stress or a base that doesn't balance is refused" {
   }))
 }
 
-test "false evidence about a force is refused" {
+test "a force that depends on stiffness can't be passed off as determined" {
   sim.allow_panics(1)
-  (element, grounds) = each(
-    (0, Grounds.idle),
-    (0, Grounds.isolated_by(numbers([0, 0, 0, 0, 0, 0, 0, 1]))),
-    (7, Grounds.differs_in(0)),
-  )
-
   var found = equilibrium_of(three_cables)
-  found.grounds[element] = grounds
+  found.stresses = []
+  found.isolations[0] = each(none, some(numbers([0, 0, 0, 0, 0, 0, 0, 1])))
+  expect is_refused(three_cables, :equilibrium(found))
+}
+
+test "a force isn't undetermined unless two solutions differ in it" {
+  sim.allow_panics(1)
+  var found = equilibrium_of(three_cables)
+  found.alternatives = [if each(true, false) { found.taut } else { found.stresses[0].forces }]
   expect is_refused(three_cables, :equilibrium(found))
 }
 

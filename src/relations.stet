@@ -1,10 +1,11 @@
 // The report gives the forces as relations: a base, plus each locked-in stress times the force in
 // that stress's redundant element. This checks them, and proves what they say.
 import ./equations { AnyForces }
-import ./held_case { HeldCase }
+import ./fraction { Fraction }
+import ./held_case { HeldCase, agree_on }
 import ./integers { is_positive }
 import ./search { Stress }
-import ./statics { Case, Forces, differ_at }
+import ./statics { Case, Forces, Motion, differ_at }
 import ./vectors { entry, values, weighted_sum }
 
 pub data Relations {
@@ -33,13 +34,20 @@ spec fn add_stress(forces: AnyForces, stress: Stress, chosen: AnyForces) -> AnyF
   }
 }
 
+pub spec fn Relations.vary(self, element: Int) -> Bool {
+  any stress in @stresses { stress.forces.numerator(element) != 0 }
+}
+
 pub spec fn Relations.is_true_of(self, case: Case) -> Bool {
   case.is_held_by(@base.value())
     and (every stress in @stresses { case.is_locked_in(values(stress.forces.numerators)) })
     and is_in_solved_form(@base.value(), @stresses)
-    and every chosen: AnyForces {
+    and (every chosen: AnyForces {
       if chosen.denominator > 0 { @balance_for(case, chosen) }
-    }
+    })
+    and (every forces: AnyForces {
+      if case.is_held_by(forces) { @are_met_by(case, forces) }
+    })
 }
 
 // Each redundant element has 1 in its own stress, and 0 in the others and in the base.
@@ -58,8 +66,13 @@ spec fn Relations.balance_for(self, case: Case, chosen: AnyForces) -> Bool {
     and every stress in @stresses { not differ_at(stress.redundant, @evaluate(chosen), chosen) }
 }
 
+// Each element's force is what its relation says, so these forces need no stress that's left out.
+spec fn Relations.are_met_by(self, case: Case, forces: AnyForces) -> Bool {
+  every element in 0..case.roles.size { not differ_at(element, @evaluate(forces), forces) }
+}
+
 // Panics if the relations are wrong, which only a bug in the search could cause.
-pub fn Relations.confirm(self, held: HeldCase) {
+pub fn Relations.confirm(self, held: HeldCase, isolations: [Motion?]) {
   claim @is_true_of(held.case)
 
   if not held.case.check_held_by(@base) { panic("the base forces hold the case") }
@@ -77,6 +90,42 @@ pub fn Relations.confirm(self, held: HeldCase) {
     superposed_forces_balance(held, @base.value(), @stresses, chosen)
     redundant_forces_are_as_chosen(@base.value(), @stresses, chosen)
   }
+
+  is_redundant =
+    List.filled_by(held.case.roles.size, k => @stresses.any(stress => stress.redundant == k))
+  for element in 0..held.case.roles.size {
+    held.confirm_settled(element, is_redundant, isolations[element])
+  }
+
+  prove every forces: AnyForces {
+    if held.case.is_held_by(forces) { @are_met_by(held.case, forces) }
+  } by {
+    superposed_forces_balance(held, @base.value(), @stresses, forces)
+    prove held.is_balanced_by(forces)
+    prove agree_on(is_redundant, @evaluate(forces), forces)
+  }
+}
+
+// Returns the force in an element that no stress changes.
+pub fn Relations.unstressed_force(self, case: Case, element: Size) -> Fraction {
+  require element < case.roles.size
+  proved require @is_true_of(case)
+  proved require every stress in @stresses { stress.forces.numerator(element) == 0 }
+  claim case.determines(element, result)
+
+  force = @base.at(element)
+  prove every forces: AnyForces {
+    if case.is_held_by(forces) {
+      force.equals(entry(forces.numerators, element), forces.denominator)
+    }
+  } by {
+    unstressed_force_is_base(@base.value(), @stresses, forces, element)
+    prove @balance_for(case, forces) and @are_met_by(case, forces)
+    same_fraction(force, element, @base.value(), @evaluate(forces))
+    same_fraction(force, element, @evaluate(forces), forces)
+  }
+
+  force
 }
 
 fn Relations.check_solved_form(self) -> Bool {
@@ -189,4 +238,10 @@ proof fn stress_makes_choice(forces: AnyForces, stress: Stress, chosen: AnyForce
 proof fn stress_keeps_choice(forces: AnyForces, stress: Stress, chosen: AnyForces, element: Int) {
   require stress.forces.numerator(element) == 0, not differ_at(element, forces, chosen)
   claim not differ_at(element, add_stress(forces, stress, chosen), chosen)
+}
+
+proof fn same_fraction(force: Fraction, element: Int, a: AnyForces, b: AnyForces) {
+  require force.equals(entry(a.numerators, element), a.denominator)
+  require a.denominator > 0, not differ_at(element, a, b)
+  claim force.equals(entry(b.numerators, element), b.denominator)
 }

@@ -35,7 +35,7 @@ fn triple_relations() -> Relations {
 fn is_refused(model: Str, relations: Relations) -> Bool {
   found = equilibrium_of(model)
   held = HeldCase(whole_case(model), found.taut, found.one_way_motions)
-  tasks.isolated(() => relations.confirm(held)) catch _ { return true }
+  tasks.isolated(() => relations.confirm(held, found.isolations)) catch _ { return true }
   false
 }
 
@@ -52,6 +52,13 @@ test "a stress that's listed twice is refused" {
   sim.allow_panics(1)
   var relations = triple_relations()
   relations.stresses.push(triple_stress(1, [-1, 1, 0]))
+  expect is_refused(triple, relations)
+}
+
+test "relations that leave out a stress are refused" {
+  sim.allow_panics(1)
+  var relations = triple_relations()
+  _ = relations.stresses.remove(each(0, 1))
   expect is_refused(triple, relations)
 }
 

@@ -18,20 +18,14 @@ pub data Equilibrium {
   mechanisms: List<Motion>,  // A basis of the motions in which every member keeps its length.
   one_way_motions: List<Motion>,  // Between them, they slacken each cable that can't be in tension.
   restraints: List<List<Integer>>,  // If nothing can move, forces that act on each row alone.
-  alternatives: List<Forces>,  // Other forces that hold the case.
-  grounds: List<Grounds>,  // One for each element.
+  alternatives: List<Forces>,  // For each stress, `taut` with a little of it added.
+  isolations: List<Motion?>,  // For each element that a row is solved for, that row's motion.
   base: Forces,  // Holds the case with no force in any redundant element.
   stresses: List<Stress>,
 }
 
 // A locked-in stress, with 1 in its own redundant element and 0 in the other redundant ones.
 pub data Stress { redundant: Size, forces: Forces }
-
-// Why equilibrium does or doesn't determine an element's force.
-pub type Grounds =
-  | idle                 // It's absent, or it's a cable that can't be in tension.
-  | isolated_by(Motion)  // Only it and the loads do work in this motion.
-  | differs_in(Size)     // This alternative gives it another force than `taut` does.
 
 // A free motion in which the loads do no work, so the cables that it slackens can't carry anything.
 type Slackening { row: Row, cables: List<Size> }
@@ -62,7 +56,7 @@ pub fn find_evidence(intact: Tableau) -> Evidence {
     one_way_motions: slackenings.map(slackening => slackening.row.motion),
     restraints: restraints(tableau),
     alternatives: stresses.map(stress => with_slight_stress(taut, stress.forces)),
-    grounds: grounds(tableau, stresses),
+    isolations: isolations(tableau),
     base: back_substitute(tableau, [], one),
     stresses,
   })
@@ -175,15 +169,11 @@ fn with_slight_stress(taut: Forces, stress: Forces) -> Forces {
   }
 }
 
-fn grounds(tableau: Tableau, stresses: [Stress]) -> List<Grounds> {
-  List.filled_by(tableau.roles.size, element => {
-    if stresses.find_where(stress => not stress.forces.numerators[element].is_zero())
-        is some(index) {
-      Grounds.differs_in(index)
-    } else if tableau.rows.first_where(row => row.basic == element) is some(row) {
-      Grounds.isolated_by(row.motion)
-    } else {
-      Grounds.idle
-    }
-  })
+fn isolations(tableau: Tableau) -> List<Motion?> {
+  var motions = List<Motion?>.filled(tableau.roles.size, none)
+  for row in tableau.rows {
+    if row.basic is some(basic) { motions[basic] = row.motion }
+  }
+
+  motions
 }
