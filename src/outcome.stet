@@ -137,7 +137,7 @@ fn confirm_equilibrium(case: Case, found: Equilibrium) -> Solution {
 
   held = HeldCase(case, found.taut, found.one_way_motions)
   motions = (found.mechanisms + found.one_way_motions).map(motion => confirm_motion(case, motion))
-  if motions.is_empty() { held.confirm_rigid(found.restraints) }
+  if motions.is_empty() { held.confirm_rigid(found.restraints.forces) }
   if not found.alternatives.all(forces => case.check_held_by(forces)) {
     panic("each alternative holds the case")
   }

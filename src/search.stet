@@ -3,6 +3,7 @@
 import big { Integer }
 import ./fraction { Fraction, common_denominator }
 import ./integers { is_negative, is_positive, one, zero }
+import ./restraints { Restraints, find_restraints }
 import ./statics { Forces, Motion }
 import ./tableau { Row, Tableau }
 
@@ -14,13 +15,13 @@ pub data Collapse {
 }
 
 pub data Equilibrium {
-  taut: Forces,  // Every cable that can be in tension is.
-  mechanisms: List<Motion>,  // A basis of the motions in which every member keeps its length.
+  taut: Forces,                   // Every cable that can be in tension is.
+  mechanisms: List<Motion>,       // A basis of the motions in which every member keeps its length.
   one_way_motions: List<Motion>,  // Between them, they slacken each cable that can't be in tension.
-  restraints: List<List<Integer>>,  // If nothing can move, forces that act on each row alone.
+  restraints: Restraints,
   alternatives: List<Forces>,  // For each stress, `taut` with a little of it added.
-  isolations: List<Motion?>,  // For each element that a row is solved for, that row's motion.
-  base: Forces,  // Holds the case with no force in any redundant element.
+  isolations: List<Motion?>,   // For each element that a row is solved for, that row's motion.
+  base: Forces,                // Holds the case with no force in any redundant element.
   stresses: List<Stress>,
 }
 
@@ -30,9 +31,8 @@ pub data Stress { redundant: Size, forces: Forces }
 // A free motion in which the loads do no work, so the cables that it slackens can't carry anything.
 type Slackening { row: Row, cables: List<Size> }
 
-pub fn find_evidence(intact: Tableau) -> Evidence {
+pub fn find_evidence(take intact: Tableau) -> Evidence {
   var tableau = copy intact  // The slack cables are removed from this one.
-  mechanisms = tableau.unsolved_rows().map(i => tableau.rows[i].motion)
   var slackenings = List<Slackening>()
   loop {
     var row = find_obstacle(edit tableau) else break
@@ -52,9 +52,9 @@ pub fn find_evidence(intact: Tableau) -> Evidence {
 
   :equilibrium(Equilibrium {
     taut,
-    mechanisms,
+    mechanisms: intact.mechanisms(),
     one_way_motions: slackenings.map(slackening => slackening.row.motion),
-    restraints: restraints(tableau),
+    restraints: find_restraints(intact),
     alternatives: stresses.map(stress => with_slight_stress(taut, stress.forces)),
     isolations: isolations(tableau),
     base: back_substitute(tableau, [], one),
@@ -136,24 +136,6 @@ fn back_substitute(tableau: Tableau, chosen: [Size], load_factor: Integer) -> Fo
 
   denominator = common_denominator(unknowns)
   Forces { numerators: unknowns.map(unknown => unknown.numerator_over(denominator)), denominator }
-}
-
-// If every row is solved, their motions make up the inverse of the basic elements' columns.
-fn restraints(tableau: Tableau) -> List<List<Integer>> {
-  basics = tableau.rows.filter_map(row => row.basic)
-  if basics.size < tableau.rows.size { return [] }
-
-  scales = List.filled_by(basics.size, i => Fraction(one, tableau.rows[i].work[basics[i]]))
-  denominator = common_denominator(scales)
-  var found = List.filled(basics.size, List.filled(tableau.roles.size, zero))
-  for i, basic in basics {
-    scale = scales[i].numerator_over(denominator)
-    for j, displacement in tableau.rows[i].motion {
-      if not displacement.is_zero() { found[j][basic] = displacement.mul(scale) }
-    }
-  }
-
-  found
 }
 
 // Adds so little of a locked-in stress that no taut cable goes slack.

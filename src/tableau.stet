@@ -2,7 +2,7 @@
 import big { Integer }
 import ./integers { divide_exactly, gcd, is_negative, one, zero }
 import ./statics { Case, Motion, Role }
-import ./vectors { indexes_where }
+import ./vectors { Sparse, indexes_where }
 
 // A sum of the joints' equations, each weighted by an entry of `motion`. It says that the unknowns
 // times `work`, plus `load_work`, add up to zero. So whatever a row shows, its motion is evidence
@@ -15,18 +15,28 @@ pub data Row {
   basic: Size?,
 }
 
+// An unsolved row, whose motion has 1 at `index` and 0 everywhere else.
+pub fn Row.along(
+  index: Size,
+  size: Size,
+  take work: List<Integer>,
+  take load_work: Integer,
+) -> Row {
+  motion = List.filled_by(size, i => if i == index { one } else { zero })
+  Row { motion, work, load_work, basic: none }
+}
+
 // A row that's solved for a cable has no work for any two-way element, and a row that's solved for
 // nothing has none for any element that's present.
 pub type Tableau { pub readonly rows: List<Row>, pub readonly roles: List<Role> }
 
 pub fn Tableau.new(case: Case) -> Tableau {
   equations = case.equations
-  rows = List.filled_by(equations.rows.size, i => Row {
-    motion: List.filled_by(equations.rows.size, j => if j == i { one } else { zero }),
-    work: equations.rows[i].entries,
-    load_work: equations.loads.entries[i],
-    basic: none,
-  })
+  size = equations.rows.size
+  rows = List.filled_by(
+    size,
+    i => Row.along(i, size, equations.rows[i].entries, equations.loads.entries[i]),
+  )
 
   // Supports have the fewest entries, so they go first, and only members are ever redundant.
   order = List.filled_by(case.roles.size, element => element).sorted_by(element => {
@@ -63,6 +73,9 @@ pub fn Tableau.cable_rows(self) -> List<Size> {
 
 pub fn Tableau.unsolved_rows(self) -> List<Size> { indexes_where(@rows, row => row.basic is none) }
 
+// The motions in which every member that's present keeps its length.
+pub fn Tableau.mechanisms(self) -> List<Motion> { @unsolved_rows().map(i => @rows[i].motion) }
+
 fn Tableau.sparsest_unsolved_row(self, element: Size) -> Size? {
   candidates = @unsolved_rows().filter(i => not @rows[i].work[element].is_zero())
   candidates.min_by(i => @rows[i].work.count(work => not work.is_zero()))
@@ -78,6 +91,14 @@ pub fn Tableau.pivot(edit self, row: Size, element: Size) {
   for i, edit other in @rows {
     if i != row { other.eliminate(element, pivot_row) }
   }
+}
+
+// Adds a two-way element, which has to do work in some mechanism.
+pub fn Tableau.add(edit self, column: Sparse) {
+  element = @roles.size
+  @roles.push(:two_way)
+  for edit row in @rows { row.work.push(column.dot(row.motion)) }
+  @pivot(@sparsest_unsolved_row(element) else panic("a new element stops a mechanism"), element)
 }
 
 // Makes an element absent. If a row was solved for it, another element takes that row over.
