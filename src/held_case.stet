@@ -1,9 +1,8 @@
 // Draws conclusions about a case that some forces are known to hold. Each function checks the
 // evidence that it's given, and panics if that's wrong, which only a bug in the search could cause.
-import big { Integer }
 import ./equations { AnyForces }
 import ./statics { AnyMotion, Case, Forces, Motion, differ_at }
-import ./vectors { entry, values, weighted_sum }
+import ./vectors { entry, sum_of_one_term, values, weighted_sum }
 
 // An element is *engaged* if it's a support, a bar, or a cable that can be in tension.
 pub type HeldCase { pub readonly case: Case, taut: Forces, is_engaged: List<Bool> }
@@ -26,9 +25,21 @@ spec fn never_carries(case: Case, element: Int) -> Bool {
   }
 }
 
+pub spec fn is_taut_or_slackened(
+  case: Case,
+  taut: Forces,
+  motions: [Motion],
+  element: Int,
+) -> Bool {
+  if case.roles.get(element) is some(:pull_only) and taut.numerator(element) == 0 {
+    any motion in motions { case.slackens(element, values(motion)) }
+  }
+}
+
 // Each cable has to be in tension in `taut`, or else be slackened by one of the motions.
 pub fn HeldCase.new(case: Case, taut: Forces, one_way_motions: [Motion]) -> HeldCase {
   claim identical(result.case, case) and case.is_held_by(taut.value())
+  claim every k in 0..case.roles.size { is_taut_or_slackened(case, taut, one_way_motions, k) }
 
   if not case.check_held_by(taut) { panic("the forces that were found hold the case") }
   is_engaged =
@@ -39,6 +50,7 @@ pub fn HeldCase.new(case: Case, taut: Forces, one_way_motions: [Motion]) -> Held
 fn check_engaged(case: Case, taut: Forces, one_way_motions: [Motion], element: Size) -> Bool {
   proved require case.is_held_by(taut.value())
   claim if result { never_gives_way(case, element) } else { never_carries(case, element) }
+  claim is_taut_or_slackened(case, taut, one_way_motions, element)
 
   if case.roles[element] is not :pull_only { return case.roles[element] is :two_way }
   if not taut.numerators[element].is_zero() {
@@ -173,59 +185,4 @@ proof fn HeldCase.motion_settles_force(
     k => entry(difference, k) * equations.work(k, motion),
   )
   prove entry(difference, element) == 0
-}
-
-// For each row, `restraints` has forces in the engaged elements that act along that row's axis at
-// its joint, and cancel everywhere else. Those would resist any displacement there.
-pub fn HeldCase.confirm_rigid(self, restraints: [List<Integer>]) {
-  claim @case.is_rigid()
-
-  for row in 0..@case.equations.rows.size { @confirm_restraint(row, restraints[row]) }
-}
-
-fn HeldCase.confirm_restraint(self, row: Size, restraint: [Integer]) {
-  require row < @case.equations.rows.size
-  claim @case.never_moves(row)
-
-  for k, engaged in @is_engaged {
-    if not engaged and not restraint[k].is_zero() { panic("only engaged elements restrain") }
-  }
-
-  for i, equation in @case.equations.rows {
-    if equation.dot(restraint).is_zero() == (i == row) { panic("a restraint acts on just its row") }
-  }
-
-  prove every motion: AnyMotion {
-    if @case.is_free(motion.displacements) { entry(motion.displacements, row) == 0 }
-  } by {
-    @restraint_stops_motion(row, values(restraint), motion.displacements)
-  }
-}
-
-proof fn HeldCase.restraint_stops_motion(self, row: Int, restraint: [Int], motion: [Int]) {
-  require 0 <= row < @case.equations.rows.size, @case.is_free(motion)
-  require every k, engaged in @is_engaged { engaged or entry(restraint, k) == 0 }
-  require every i in 0..@case.equations.rows.size {
-    (@case.equations.net_force(i, restraint) != 0) == (i == row)
-  }
-
-  claim entry(motion, row) == 0
-
-  equations = @case.equations
-  prove every k in 0..equations.columns.size {
-    entry(restraint, k) * equations.work(k, motion) == 0
-  }
-
-  prove equations.total_work(restraint, motion) == 0
-  equations.work_by_joint(restraint, motion)
-  sum_of_one_term(
-    equations.rows.size,
-    row,
-    i => entry(motion, i) * equations.net_force(i, restraint),
-  )
-}
-
-proof fn sum_of_one_term(count: Int, only: Int, term: fn(Int) -> Int) {
-  require every i in 0..count { i == only or term(i) == 0 }
-  claim range_list(0, count).sum(term) == if 0 <= only < count { term(only) } else { 0 }
 }

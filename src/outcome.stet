@@ -3,6 +3,7 @@ import ./equations { AnyForces }
 import ./fraction { Fraction }
 import ./held_case { HeldCase }
 import ./integers { is_positive }
+import ./mechanisms { are_complete, are_independent }
 import ./relations { Relations }
 import ./search { Collapse, Equilibrium, Evidence }
 import ./statics { Case, Motion }
@@ -73,7 +74,13 @@ spec fn Solution.is_true_of(self, case: Case) -> Bool {
     and (every element, force in @forces { force.is_true_of(case, element) })
     and (every element, force in @forces { (force is :undetermined) == @relations.vary(element) })
     and (every motion in @motions { motion.is_true_of(case) })
+    and are_complete(case, two_way(@motions))
+    and are_independent(case, two_way(@motions))
     and (@motions.size > 0 or case.is_rigid())
+}
+
+spec fn two_way(motions: [FreeMotion]) -> [Motion] {
+  motions.filter(motion => motion.slackened.is_empty()).map(motion => motion.displacements)
 }
 
 pub spec fn Force.is_true_of(self, case: Case, element: Int) -> Bool {
@@ -132,12 +139,37 @@ fn confirm_motion(case: Case, motion: Motion) -> FreeMotion {
   FreeMotion { displacements: motion, slackened }
 }
 
+fn confirm_motions(case: Case, found: Equilibrium) -> List<FreeMotion> {
+  claim result.map(motion => motion.displacements) == found.mechanisms + found.one_way_motions
+  claim every motion in result { motion.is_true_of(case) }
+  claim are_complete(case, two_way(result)) and are_independent(case, two_way(result))
+
+  either_way = found.mechanisms.map(motion => confirm_motion(case, motion))
+  one_way = found.one_way_motions.map(motion => confirm_motion(case, motion))
+  if not either_way.all(motion => motion.slackened.is_empty()) {
+    panic("a mechanism slackens nothing")
+  }
+
+  if one_way.any(motion => motion.slackened.is_empty()) {
+    panic("a one-way motion slackens a cable")
+  }
+
+  mechanisms.confirm(case, found.mechanisms, found.restraints)
+  prove either_way.filter(motion => motion.slackened.is_empty()) == either_way
+  prove one_way.filter(motion => motion.slackened.is_empty()).is_empty()
+  prove two_way(either_way + one_way) == found.mechanisms
+  either_way + one_way
+}
+
 fn confirm_equilibrium(case: Case, found: Equilibrium) -> Solution {
   claim result.is_true_of(case)
 
   held = HeldCase(case, found.taut, found.one_way_motions)
-  motions = (found.mechanisms + found.one_way_motions).map(motion => confirm_motion(case, motion))
-  if motions.is_empty() { held.confirm_rigid(found.restraints.forces) }
+  motions = confirm_motions(case, found)
+  prove if motions.is_empty() { case.is_rigid() } by {
+    mechanisms.taut_case_is_rigid(case, found.taut.value())
+  }
+
   if not found.alternatives.all(forces => case.check_held_by(forces)) {
     panic("each alternative holds the case")
   }

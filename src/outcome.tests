@@ -68,6 +68,19 @@ test "false evidence for a verdict is refused" {
   expect is_refused(unloaded, :equilibrium(equilibrium_of(unloaded.replace("cable", "bar"))))
 }
 
+test "a motion that slackens a cable is refused as a mechanism, and one that doesn't as one-way" {
+  sim.allow_panics(2)
+  tether = "joint A 0 0\njoint B 1 0\ncable ab A B\nsupport A"
+  found = equilibrium_of(tether)
+  expect not is_refused(tether, :equilibrium(found))
+
+  slanting = [numbers([0, 0, -1, 1])]
+  expect is_refused(tether, :equilibrium(Equilibrium { ..found, mechanisms: slanting }))
+
+  repeated = found.one_way_motions + found.mechanisms
+  expect is_refused(tether, :equilibrium(Equilibrium { ..found, one_way_motions: repeated }))
+}
+
 test "a cable isn't named as having to push if pushing wouldn't help" {
   sim.allow_panics(1)
   sideways = in_line("cable").replace("C 3 0", "C -1 0") + "load B 0 1"

@@ -99,6 +99,11 @@ pub spec fn Case.is_free(self, motion: [Int]) -> Bool {
     and every k, role in @roles { role.gives_way(@equations.work(k, motion)) }
 }
 
+// Every member keeps its length, and every support holds.
+pub spec fn Case.is_mechanism(self, motion: [Int]) -> Bool {
+  every k, role in @roles { role is :absent or @equations.work(k, motion) == 0 }
+}
+
 pub spec fn Case.slackens(self, element: Int, motion: [Int]) -> Bool {
   @roles.get(element) is some(:pull_only) and @equations.work(element, motion) > 0
 }

@@ -37,6 +37,11 @@ pub proof fn dot_is_linear(vector: [Int], x: Int, a: [Int], y: Int, b: [Int]) {
   )
 }
 
+pub proof fn sum_of_one_term(count: Int, only: Int, term: fn(Int) -> Int) {
+  require every i in 0..count { i == only or term(i) == 0 }
+  claim range_list(0, count).sum(term) == if 0 <= only < count { term(only) } else { 0 }
+}
+
 pub fn indexes_where<T>(items: [T], is_wanted: fn(T) -> Bool) -> List<Size> {
   var indexes = List<Size>()
   for index, item in items {
