@@ -18,11 +18,11 @@ pub data Equilibrium {
   taut: Forces,                   // Every cable that can be in tension is.
   mechanisms: List<Motion>,       // A basis of the motions in which every member keeps its length.
   one_way_motions: List<Motion>,  // Between them, they slacken each cable that can't be in tension.
-  restraints: Restraints,
-  alternatives: List<Forces>,  // For each stress, `taut` with a little of it added.
-  isolations: List<Motion?>,   // For each element that a row is solved for, that row's motion.
-  base: Forces,                // Holds the case with no force in any redundant element.
+  alternatives: List<Forces>,     // For each stress, `taut` with a little of it added.
+  isolations: List<Motion?>,      // For each element that a row is solved for, that row's motion.
+  base: Forces,                   // Holds the case with no force in any redundant element.
   stresses: List<Stress>,
+  restraints: Restraints,
 }
 
 // A locked-in stress, with 1 in its own redundant element and 0 in the other redundant ones.
@@ -31,16 +31,19 @@ pub data Stress { redundant: Size, forces: Forces }
 // A free motion in which the loads do no work, so the cables that it slackens can't carry anything.
 type Slackening { row: Row, cables: List<Size> }
 
-pub fn find_evidence(take intact: Tableau) -> Evidence {
-  var tableau = copy intact  // The slack cables are removed from this one.
+pub fn find_evidence(take tableau: Tableau) -> Evidence {
+  mechanisms = tableau.mechanisms()
+  var intact: Tableau? = none  // The tableau as it was before any slack cable was removed.
   var slackenings = List<Slackening>()
   loop {
     var row = find_obstacle(edit tableau) else break
     undo_stretching(edit row, slackenings)
     if is_positive(row.load_work) {
-      return :collapse(Collapse { motion: row.motion, pushing: back_substitute(intact, [], one) })
+      pushing = back_substitute(intact else tableau, [], one)
+      return :collapse(Collapse { motion: row.motion, pushing })
     }
 
+    if intact is none { intact = tableau }
     cables = tableau.cables().filter(cable => is_positive(row.work[cable]))
     for cable in cables { tableau.remove(cable) }
     slackenings.push(Slackening { row, cables })
@@ -52,13 +55,13 @@ pub fn find_evidence(take intact: Tableau) -> Evidence {
 
   :equilibrium(Equilibrium {
     taut,
-    mechanisms: intact.mechanisms(),
+    mechanisms,
     one_way_motions: slackenings.map(slackening => slackening.row.motion),
-    restraints: find_restraints(intact),
     alternatives: stresses.map(stress => with_slight_stress(taut, stress.forces)),
     isolations: isolations(tableau),
     base: back_substitute(tableau, [], one),
     stresses,
+    restraints: find_restraints(intact else tableau),
   })
 }
 
@@ -134,8 +137,15 @@ fn back_substitute(tableau: Tableau, chosen: [Size], load_factor: Integer) -> Fo
     }
   }
 
-  denominator = common_denominator(unknowns)
-  Forces { numerators: unknowns.map(unknown => unknown.numerator_over(denominator)), denominator }
+  // Most of a stress is zeros, which needn't each cost a long division.
+  denominator = common_denominator(unknowns.filter(unknown => not unknown.is_zero()))
+  numerators = unknowns.map(unknown => if unknown.is_zero() {
+    zero
+  } else {
+    unknown.numerator_over(denominator)
+  })
+
+  Forces { numerators, denominator }
 }
 
 // Adds so little of a locked-in stress that no taut cable goes slack.

@@ -80,7 +80,11 @@ pub fn Sparse.dot(self, other: [Integer]) -> Integer {
   for done, index in @nonzero {
     invariant total.value() == @nonzero[..done].sum(i => entry(a, i) * entry(b, i))
 
-    if not other[index].is_zero() { total = total.add(@entries[index].mul(other[index])) }
+    if other[index].is_zero() { continue }
+    product = @entries[index].mul(other[index])
+
+    // Adding to zero would copy.
+    total = if total.is_zero() { product } else { total.add(product) }
   }
 
   total
