@@ -10,6 +10,9 @@ pub type HeldCase { pub readonly case: Case, taut: Forces, is_engaged: List<Bool
   claim every k, engaged in @is_engaged {
     if engaged { never_gives_way(@case, k) } else { never_carries(@case, k) }
   }
+  claim every k, engaged in @is_engaged {
+    if engaged and @case.roles[k] is :pull_only { @taut.numerator(k) > 0 }
+  }
 
 spec fn never_gives_way(case: Case, element: Int) -> Bool {
   every motion: AnyMotion {
@@ -50,6 +53,7 @@ pub fn HeldCase.new(case: Case, taut: Forces, one_way_motions: [Motion]) -> Held
 fn check_engaged(case: Case, taut: Forces, one_way_motions: [Motion], element: Size) -> Bool {
   proved require case.is_held_by(taut.value())
   claim if result { never_gives_way(case, element) } else { never_carries(case, element) }
+  claim if result and case.roles[element] is :pull_only { taut.numerator(element) > 0 }
   claim is_taut_or_slackened(case, taut, one_way_motions, element)
 
   if case.roles[element] is not :pull_only { return case.roles[element] is :two_way }
@@ -185,4 +189,38 @@ proof fn HeldCase.motion_settles_force(
     k => entry(difference, k) * equations.work(k, motion),
   )
   prove entry(difference, element) == 0
+}
+
+// So little of the stress can be added to `taut` that no cable goes slack.
+pub proof fn HeldCase.stress_leaves_open(self, stress: [Int], element: Int) {
+  require @can_be_present(stress), entry(stress, element) != 0
+  claim @case.leaves_open(element)
+
+  taut = @taut.value()
+  scale = bound(stress)
+  other = AnyForces {
+    numerators: weighted_sum(scale, taut.numerators, 1, stress),
+    denominator: scale * taut.denominator,
+  }
+
+  equations = @case.equations
+  prove every row in 0..equations.rows.size {
+    equations.net_force(row, other.numerators) + other.denominator * equations.load(row) == 0
+  } by {
+    vectors.dot_is_linear(values(equations.rows[row].entries), scale, taut.numerators, 1, stress)
+  }
+
+  prove every k, role in @case.roles {
+    if role is :pull_only { entry(other.numerators, k) >= 0 }
+  }
+
+  prove @case.is_held_by(other)
+  prove differ_at(element, taut, other)
+}
+
+spec fn bound(numbers: [Int]) -> Int {
+  claim result > 0 and every number in numbers { result + number >= 0 }
+
+  last = numbers.last() else return 1
+  max(bound(numbers[..numbers.size - 1]), -last)
 }

@@ -170,28 +170,20 @@ fn confirm_equilibrium(case: Case, found: Equilibrium) -> Solution {
     mechanisms.taut_case_is_rigid(case, found.taut.value())
   }
 
-  if not found.alternatives.all(forces => case.check_held_by(forces)) {
-    panic("each alternative holds the case")
-  }
-
   relations = Relations { base: found.base, stresses: found.stresses }
   relations.confirm(held, found.isolations)
-  forces =
-    List.filled_by(case.roles.size, element => confirm_force(case, found, relations, element))
+  forces = List.filled_by(case.roles.size, element => force_in(case, relations, element))
   Solution { forces, motions, relations }
 }
 
-fn confirm_force(case: Case, found: Equilibrium, relations: Relations, element: Size) -> Force {
-  proved require case.is_held_by(found.taut.value()), relations.is_true_of(case)
-  proved require every forces in found.alternatives { case.is_held_by(forces.value()) }
+fn force_in(case: Case, relations: Relations, element: Size) -> Force {
+  require element < case.roles.size
+  proved require relations.is_true_of(case)
   claim result.is_true_of(case, element) and (result is :undetermined) == relations.vary(element)
 
-  stress = relations.stresses.find_where(each => not each.forces.numerators[element].is_zero())
-    else return :determined(relations.unstressed_force(case, element))
-
-  if not found.taut.differs_at(element, found.alternatives[stress]) {
-    panic("an undetermined force differs between two solutions")
+  if relations.stresses.any(stress => not stress.forces.numerators[element].is_zero()) {
+    :undetermined
+  } else {
+    :determined(relations.unstressed_force(case, element))
   }
-
-  :undetermined
 }

@@ -135,10 +135,10 @@ test "a force that depends on stiffness can't be passed off as determined" {
   expect is_refused(three_cables, :equilibrium(found))
 }
 
-test "a force isn't undetermined unless two solutions differ in it" {
+test "a force that equilibrium settles can't be passed off as undetermined" {
   sim.allow_panics(1)
   var found = equilibrium_of(three_cables)
-  found.alternatives = [if each(true, false) { found.taut } else { found.stresses[0].forces }]
+  found.stresses[0].forces.numerators[7] = one
   expect is_refused(three_cables, :equilibrium(found))
 }
 

@@ -42,6 +42,9 @@ pub spec fn Relations.is_true_of(self, case: Case) -> Bool {
   case.is_held_by(@base.value())
     and (every stress in @stresses { case.is_locked_in(values(stress.forces.numerators)) })
     and is_in_solved_form(@base.value(), @stresses)
+    and (every k in 0..case.roles.size {
+      if @vary(k) { case.leaves_open(k) }
+    })
     and (every chosen: AnyForces {
       if chosen.denominator > 0 { @balance_for(case, chosen) }
     })
@@ -78,6 +81,14 @@ pub fn Relations.confirm(self, held: HeldCase, isolations: [Motion?]) {
   if not held.case.check_held_by(@base) { panic("the base forces hold the case") }
   if not @stresses.all(stress => held.check_can_be_present(stress.forces)) {
     panic("each locked-in stress balances, without any slack cable")
+  }
+
+  prove every k in 0..held.case.roles.size {
+    if @vary(k) { held.case.leaves_open(k) }
+  } by {
+    if @stresses.first_where(each => each.forces.numerator(k) != 0) is some(stress) {
+      held.stress_leaves_open(values(stress.forces.numerators), k)
+    }
   }
 
   if not @check_solved_form() {

@@ -18,7 +18,6 @@ pub data Equilibrium {
   taut: Forces,                   // Every cable that can be in tension is.
   mechanisms: List<Motion>,       // A basis of the motions in which every member keeps its length.
   one_way_motions: List<Motion>,  // Between them, they slacken each cable that can't be in tension.
-  alternatives: List<Forces>,     // For each stress, `taut` with a little of it added.
   isolations: List<Motion?>,      // For each element that a row is solved for, that row's motion.
   base: Forces,                   // Holds the case with no force in any redundant element.
   stresses: List<Stress>,
@@ -57,7 +56,6 @@ pub fn find_evidence(take tableau: Tableau) -> Evidence {
     taut,
     mechanisms,
     one_way_motions: slackenings.map(slackening => slackening.row.motion),
-    alternatives: stresses.map(stress => with_slight_stress(taut, stress.forces)),
     isolations: isolations(tableau),
     base: back_substitute(tableau, [], one),
     stresses,
@@ -146,19 +144,6 @@ fn back_substitute(tableau: Tableau, chosen: [Size], load_factor: Integer) -> Fo
   })
 
   Forces { numerators, denominator }
-}
-
-// Adds so little of a locked-in stress that no taut cable goes slack.
-fn with_slight_stress(taut: Forces, stress: Forces) -> Forces {
-  var scale = one
-  for numerator in stress.numerators { scale = scale.add(numerator.abs()) }
-  Forces {
-    numerators: List.filled_by(
-      taut.numerators.size,
-      k => taut.numerators[k].mul(scale).add(stress.numerators[k]),
-    ),
-    denominator: taut.denominator.mul(scale),
-  }
 }
 
 fn isolations(tableau: Tableau) -> List<Motion?> {
