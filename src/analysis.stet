@@ -49,6 +49,13 @@ pub fn Analysis.solve(self, removed: Size?) -> Outcome {
     }
   }
 
+  // No cable is ever shown in compression.
+  claim if result is :balances(solution) {
+    every k, element in @structure.elements {
+      if element.is_cable() and solution.forces[k] is :determined(value) { not value.is_negative() }
+    }
+  }
+
   // It only stands if no joint can move freely.
   claim if result.verdict() is :stands { result is :balances(_) and @case(removed).is_rigid() }
 

@@ -5,6 +5,7 @@ import ./integers { divide_exactly, gcd, is_negative, lcm, one }
 
 // It's in lowest terms with a positive denominator, so `==` compares values.
 pub type Fraction { pub readonly numerator: Integer, pub readonly denominator: Integer }
+  claim @denominator.value() > 0
 
 pub fn Fraction.new(numerator: Integer, denominator: Integer) -> Fraction {
   require not denominator.is_zero()

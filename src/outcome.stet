@@ -74,9 +74,23 @@ spec fn Solution.is_true_of(self, case: Case) -> Bool {
     and (every element, force in @forces { force.is_true_of(case, element) })
     and (every element, force in @forces { (force is :undetermined) == @relations.vary(element) })
     and (every motion in @motions { motion.is_true_of(case) })
+    and (every motion in @motions { case.equations.load_work(values(motion.displacements)) == 0 })
+    and (every k, force in @forces {
+      if is_slack(case, k, force) { is_slackened(k, @motions) }
+    })
     and are_complete(case, two_way(@motions))
     and are_independent(case, two_way(@motions))
     and (@motions.size > 0 or case.is_rigid())
+}
+
+spec fn is_slack(case: Case, element: Int, force: Force) -> Bool {
+  case.roles.get(element) is some(:pull_only) and force is :determined(value) and value.equals(0, 1)
+}
+
+spec fn is_slackened(cable: Int, motions: [FreeMotion]) -> Bool {
+  any motion in motions {
+    any named in motion.slackened { named == cable }
+  }
 }
 
 spec fn two_way(motions: [FreeMotion]) -> [Motion] {
@@ -173,6 +187,21 @@ fn confirm_equilibrium(case: Case, found: Equilibrium) -> Solution {
   relations = Relations { base: found.base, stresses: found.stresses }
   relations.confirm(held, found.isolations)
   forces = List.filled_by(case.roles.size, element => force_in(case, relations, element))
+  prove every motion in motions { case.equations.load_work(values(motion.displacements)) == 0 } by {
+    case.free_motion_does_no_work(found.taut.value(), values(motion.displacements))
+  }
+
+  prove every k, force in forces {
+    if is_slack(case, k, force) { is_slackened(k, motions) }
+  } by {
+    prove found.taut.numerator(k) == 0
+    if found.one_way_motions.find_where(motion => case.slackens(k, values(motion))) is some(i) {
+      shown = motions[found.mechanisms.size + i]
+      prove shown.displacements == found.one_way_motions[i]
+      prove any named in shown.slackened { named == k }
+    }
+  }
+
   Solution { forces, motions, relations }
 }
 
