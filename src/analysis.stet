@@ -1,6 +1,6 @@
 // Solves a structure, whole or with one member removed. Its claims are the program's promises.
 import ./equations { AnyForces }
-import ./outcome { Outcome, confirm }
+import ./outcome { Outcome, Verdict, confirm }
 import ./search { find_evidence, find_obstacle }
 import ./statics { Case }
 import ./structure { Structure }
@@ -23,12 +23,27 @@ pub fn Analysis.new(take structure: Structure) -> Analysis {
 
 // The joints balance, no cable pushes, and the removed member carries nothing.
 spec fn Analysis.is_held_by(self, forces: AnyForces, removed: Size?) -> Bool {
-  @structure.is_held_by(forces)
-    and if removed is some(member) { entry(forces.numerators, member) == 0 }
+  @structure.is_held_without(removed, forces)
+}
+
+// What each verdict means. Just one of them is right for any structure.
+pub spec fn is_right_verdict(structure: Structure, removed: Size?, verdict: Verdict) -> Bool {
+  match verdict {
+    :stands => structure.can_be_held(removed) and not structure.can_move(removed)
+    :movable => structure.can_be_held(removed) and structure.can_move(removed)
+    :falls => not structure.can_be_held(removed)
+  }
+}
+
+pub spec fn is_right_outcome(structure: Structure, removed: Size?, outcome: Outcome) -> Bool {
+  is_right_verdict(structure, removed, outcome.verdict()) and any case: Case {
+    structure.has_case(case, removed) and outcome.is_true_of(case)
+  }
 }
 
 pub fn Analysis.solve(self, removed: Size?) -> Outcome {
   claim result.is_true_of(@case(removed))
+  claim is_right_outcome(@structure, removed, result)
 
   // It only falls if no forces could hold it.
   claim if result is :falls(_) {
@@ -61,7 +76,9 @@ pub fn Analysis.solve(self, removed: Size?) -> Outcome {
 
   var tableau = copy @tableau
   if removed is some(member) { tableau.remove(member) }
-  confirm(@case(removed), find_evidence(tableau))
+  case = @case(removed)
+  proof @structure.moves_as_its_case_does(case, removed)
+  confirm(case, find_evidence(tableau))
 }
 
 fn Analysis.case(self, removed: Size?) -> Case {

@@ -6,7 +6,7 @@ import ./integers { is_positive }
 import ./mechanisms { are_complete, are_independent }
 import ./relations { Relations }
 import ./search { Collapse, Equilibrium, Evidence }
-import ./statics { Case, Motion }
+import ./statics { AnyMotion, Case, Motion }
 import ./vectors { entry, values }
 
 pub type Outcome =
@@ -80,7 +80,7 @@ spec fn Solution.is_true_of(self, case: Case) -> Bool {
     })
     and are_complete(case, two_way(@motions))
     and are_independent(case, two_way(@motions))
-    and (@motions.size > 0 or case.is_rigid())
+    and @motions.is_empty() == case.is_rigid()
 }
 
 spec fn is_slack(case: Case, element: Int, force: Force) -> Bool {
@@ -184,6 +184,8 @@ fn confirm_equilibrium(case: Case, found: Equilibrium) -> Solution {
     mechanisms.taut_case_is_rigid(case, found.taut.value())
   }
 
+  prove if motions.size > 0 { not case.is_rigid() } by { motions[0].shows_movement(case) }
+
   relations = Relations { base: found.base, stresses: found.stresses }
   relations.confirm(held, found.isolations)
   forces = List.filled_by(case.roles.size, element => force_in(case, relations, element))
@@ -214,5 +216,16 @@ fn force_in(case: Case, relations: Relations, element: Size) -> Force {
     :undetermined
   } else {
     :determined(relations.unstressed_force(case, element))
+  }
+}
+
+proof fn FreeMotion.shows_movement(self, case: Case) {
+  require @is_true_of(case)
+  claim not case.is_rigid()
+
+  motion = AnyMotion { displacements: values(@displacements) }
+  if @displacements.find_where(displacement => displacement.value() != 0) is some(row) {
+    prove case.is_free(motion.displacements) and entry(motion.displacements, row) != 0
+    prove not case.never_moves(row)
   }
 }

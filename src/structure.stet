@@ -2,7 +2,7 @@
 import big { Integer }
 import ./equations { AnyForces, Equations }
 import ./fraction { Fraction }
-import ./statics { Case, Role }
+import ./statics { AnyMotion, Case, Role }
 import ./vectors { Sparse, entry, values }
 
 pub const axis_names: List<Text> = ["x", "y", "z"]
@@ -70,6 +70,48 @@ spec fn Structure.offset(self, from: Int, to: Int, axis: Int) -> Int {
 
 spec fn Structure.coordinate(self, joint: Int, axis: Int) -> Int {
   if @joints.get(joint) is some(found) { entry(values(found.position), axis) } else { 0 }
+}
+
+// Some forces hold it, with nothing in the removed member.
+pub spec fn Structure.can_be_held(self, removed: Size?) -> Bool {
+  any forces: AnyForces { @is_held_without(removed, forces) }
+}
+
+pub spec fn Structure.is_held_without(self, removed: Size?, forces: AnyForces) -> Bool {
+  @is_held_by(forces) and if removed is some(member) { entry(forces.numerators, member) == 0 }
+}
+
+pub spec fn Structure.can_move(self, removed: Size?) -> Bool {
+  any motion: AnyMotion {
+    @is_free(removed, motion.displacements)
+      and any row in 0..@joints.size * @dimensions { entry(motion.displacements, row) != 0 }
+  }
+}
+
+// The loads aren't lifted, no cable stretches, and the bars and supports don't give at all.
+spec fn Structure.is_free(self, removed: Size?, motion: [Int]) -> Bool {
+  @load_work(motion) >= 0 and every k, element in @elements {
+    removed == k
+      or if element is :member(Member { kind: :cable, .. }) {
+        @work(k, motion) >= 0
+      } else {
+        @work(k, motion) == 0
+      }
+  }
+}
+
+spec fn Structure.work(self, element: Int, motion: [Int]) -> Int {
+  range_list(0, @joints.size * @dimensions)
+    .sum(row => @pull(element, row / @dimensions, row % @dimensions) * entry(motion, row))
+}
+
+spec fn Structure.load_work(self, motion: [Int]) -> Int {
+  range_list(0, @joints.size * @dimensions)
+    .sum(row => @load(row / @dimensions, row % @dimensions) * entry(motion, row))
+}
+
+spec fn Structure.load(self, joint: Int, axis: Int) -> Int {
+  if @joints.get(joint) is some(found) { entry(values(found.load), axis) } else { 0 }
 }
 
 // This ties each row to a joint and an axis, so that a claim about a case's motions is one about
@@ -168,4 +210,31 @@ proof fn Structure.rows_match_joints(self, equations: Equations, forces: AnyForc
   } by {
     cases @dimensions
   }
+}
+
+pub proof fn Structure.moves_as_its_case_does(self, case: Case, removed: Size?) {
+  require @has_case(case, removed)
+  claim @can_move(removed) == not case.is_rigid()
+
+  prove every motion: AnyMotion {
+    case.is_free(motion.displacements) == @is_free(removed, motion.displacements)
+  } by {
+    prove case.equations.load_work(motion.displacements) == @load_work(motion.displacements)
+    prove every k in 0..@elements.size {
+      case.equations.work(k, motion.displacements) == @work(k, motion.displacements)
+    } by {
+      @column_matches_element(k, case.equations.columns[k].entries, motion.displacements)
+    }
+  }
+}
+
+proof fn Structure.column_matches_element(self, element: Int, column: [Integer], motion: [Int]) {
+  require column.size == @joints.size * @dimensions, @has_column(element, column)
+  claim vectors.dot(values(column), motion) == @work(element, motion)
+
+  sum_same(
+    range_list(0, column.size),
+    row => entry(values(column), row) * entry(motion, row),
+    row => @pull(element, row / @dimensions, row % @dimensions) * entry(motion, row),
+  )
 }
