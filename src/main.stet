@@ -2,6 +2,7 @@
 import cli
 import io
 import system
+import ./analysis { is_right_verdict }
 import ./model_file { Mistake }
 import ./survey
 
@@ -31,6 +32,23 @@ fn explain(mistake: Mistake) -> Text {
 }
 
 fn main() -> u8 {
+  // It exits with 0 only if the model that was read stands, and with 1 only if it doesn't.
+  claim every model_file.parse(_) returned structure {
+    result == 3 or result == if is_right_verdict(structure, none, :stands) { 0 } else { 1 }
+  }
+
+  // Apart from --help, those codes always mean that a model was read and its whole report printed.
+  claim if result <= 1 {
+    after cli.read<Options>(_, _, _, _, _) returned _ {
+      any survey.run(_, _) returned findings { io.printed() == findings.report }
+    }
+  }
+
+  // The model that's solved is the one that was read.
+  claim before survey.run(solved, _) {
+    last model_file.parse returned parsed and identical(parsed, solved)
+  }
+
   options = cli.read<Options>("struts") catch e { return cli.report(e) }
   input = io.reader_or_stdin(options.file?.path()).read_all() catch e {
     return io.report(2, "struts: {e}")
@@ -46,5 +64,5 @@ fn main() -> u8 {
     return io.report(3, "struts: the report is incomplete: {e}")
   }
 
-  if findings.does_whole_stand { 0 } else { 1 }
+  if findings.whole is :stands { 0 } else { 1 }
 }

@@ -1,5 +1,5 @@
 // These tests run the real main on a simulated machine.
-import server/scenarios { CommandResult, run_command, write_file }
+import server/scenarios { CommandResult, run_command, start_command, write_file }
 import ./samples { hanger }
 
 const canopy: [u8] = embed "../examples/canopy.txt"
@@ -80,5 +80,16 @@ test "input that can't be used exits with 2, and prints no report" with scenario
       expect run_command(arguments, input: input)
         == CommandResult { exit_code: 2, stderr: "struts: {message}\n" }
     }
+  })
+}
+
+test "if its reader stops early, it exits quietly with 141, though the structure stands"
+    with scenarios {
+  with_model("", () => {
+    process = start_command("", has_piped_output: true)
+    process.close_output()
+    process.type_text(hanger)
+    process.close_input()
+    expect process.wait_for_exit(5s) == 141 and process.stderr() == ""
   })
 }

@@ -1,5 +1,6 @@
 // Puts outcomes into words and tables.
 import unicode { Align }
+import ./analysis { is_right_outcome }
 import ./fraction { Fraction }
 import ./integers { zero }
 import ./outcome { Force, FreeMotion, Outcome, Solution, Verdict }
@@ -43,6 +44,9 @@ pub fn summary(structure: Structure, whole: Verdict, removals: [Removal]) -> Tex
 }
 
 pub fn case_section(structure: Structure, removed: Size?, outcome: Outcome) -> Text {
+  // No outcome is ever shown under another case's title.
+  proved require is_right_outcome(structure, removed, outcome)
+
   title = match removed {
     some(member) => "Without {describe(structure, member)}"
     none => "Whole structure"

@@ -1,18 +1,35 @@
 // Solves the whole structure, and then the structure without each member, and reports on them all.
 import parallel
-import ./analysis { Analysis }
+import ./analysis { Analysis, is_right_verdict }
+import ./outcome { Verdict }
 import ./report { Removal }
 import ./structure { Structure }
 import ./vectors { indexes_where }
 
-pub data Survey { report: Text, does_whole_stand: Bool }
+pub data Survey { report: Text, whole: Verdict, removals: List<Removal> }
+
+spec fn members_of(structure: Structure) -> [Int] {
+  range_list(0, structure.elements.size).filter(k => structure.elements.get(k) is some(:member(_)))
+}
 
 // The summary covers bars too, but only cables get a section of their own.
-pub fn run(take model: Structure, is_summary_only: Bool) -> Survey {
-  analysis = Analysis(model)
-  structure = analysis.structure
+pub fn run(structure: Structure, is_summary_only: Bool) -> Survey {
+  claim is_right_verdict(structure, none, result.whole)
+
+  // Each bar and cable is listed once, with the verdict for the structure without it.
+  claim result.removals.map(removal => Int(removal.member)) == members_of(structure)
+  claim every removal in result.removals {
+    is_right_verdict(structure, removal.member, removal.verdict)
+  }
+
+  // Those are the verdicts that the summary is written from.
+  claim result.report.ends_with(report.summary(structure, result.whole, result.removals))
+
+  analysis = Analysis(structure)
   members = indexes_where(structure.elements, element => element is :member(_))
-  cases = parallel.map(members, member => {
+  prove members == members_of(structure)
+  cases = parallel.filled_by(members.size, i => {
+    member = members[i]
     outcome = analysis.solve(member)
     is_shown = structure.elements[member].is_cable() and not is_summary_only
     section = if is_shown { some(report.case_section(structure, member, outcome)) } else { none }
@@ -26,6 +43,7 @@ pub fn run(take model: Structure, is_summary_only: Bool) -> Survey {
   }
 
   sections += cases.filter_map(((_, section)) => section)
-  sections.push(report.summary(structure, whole.verdict(), cases.map(((removal, _)) => removal)))
-  Survey { report: sections.join("\n"), does_whole_stand: whole.verdict() is :stands }
+  removals = cases.map(((removal, _)) => removal)
+  sections.push(report.summary(structure, whole.verdict(), removals))
+  Survey { report: sections.join("\n"), whole: whole.verdict(), removals }
 }

@@ -43,6 +43,9 @@ pub proof fn sum_of_one_term(count: Int, only: Int, term: fn(Int) -> Int) {
 }
 
 pub fn indexes_where<T>(items: [T], is_wanted: fn(T) -> Bool) -> List<Size> {
+  claim result
+    == range_list(0, items.size).filter(i => items.get(i) is some(item) and is_wanted(item))
+
   var indexes = List<Size>()
   for index, item in items {
     if is_wanted(item) { indexes.push(index) }
