@@ -9,12 +9,19 @@
   cables. Each bar is taken out too, but only its verdict is shown.
 
 ## Rules that must always hold
-1. In every solution that I'm shown, the forces at each joint balance exactly.
+1. In every solution that I'm shown, the forces at each joint balance exactly. Where it has relations,
+   that's so whatever values I put into them.
 2. A case that needs a cable to push is never shown as standing.
 3. A force that depends on stiffness is labeled undetermined, and is given no value.
 4. A force that equilibrium does settle is never labeled undetermined.
 5. I'm only told that a case falls, or that a member can't be removed, if no forces could hold it.
 6. A structure that can move freely is never shown as standing, and each motion that I'm shown is real.
+7. No locked-in stress that could be present is left out: each is a mix of those that are listed.
+8. No mechanism is left out. The two-way motions that are listed are independent, and every other is a
+   mix of them.
+9. The loads drive the motion that's shown for a case that falls. Cables are only named as having to
+   push if pushing would balance the loads.
+10. Each verdict is shown with its own member, and a model only exits with 0 if the whole of it stands.
 
 ## Other rules
 - A force is determined if the equations and the rule that cables only pull together leave it one
@@ -22,8 +29,7 @@
 - A cable is called slack only if no solution puts it in tension. Locked-in stresses that would need
   a force in a slack cable aren't listed, since none can be present.
 - An unloaded structure stands if its cables could be tightened against each other to hold it still.
-- The two-way motions that are listed are independent, and every other is a mix of them. The one-way
-  motions are examples: each slack cable slackens in at least one.
+- The one-way motions are examples: each slack cable slackens in at least one.
 - A motion lists only the joints that move, scaled so that the largest part along any axis is 1.
 - Where several cables are named as having to push, at least one of them would, and perhaps not all.
 - Which undetermined members say "depends on stiffness", and which get relations to those, is an

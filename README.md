@@ -22,7 +22,8 @@ The last command prints:
       cable west   FALLS    can't be removed
 
 With no file, it reads standard input. It exits with 0 if the whole structure stands, 1 if that
-falls or is movable, 2 if the model can't be read, and 3 if the report can't be written.
+falls or is movable, 2 if the model can't be read, and 3 if the report can't be written. If the
+report's reader stops early, as `head` does, it exits quietly with 141.
 
 ## Writing a model
 
@@ -70,21 +71,54 @@ reports have very long lines, so use `--summary` or `less -S`.
 
 The search for an answer isn't proved. It has to give evidence, which is **checked on every run**
 against the joints' equations. If a check failed, the program would panic and print no report.
-It's **proved** that an answer that passes these checks is right in these ways:
+It's **proved** that an answer that passes these checks is right in the ways below. Forces *hold* a
+case if they balance each joint exactly, with no cable pushing and nothing in the removed member.
 
-- In a case that stands or is movable, there are forces that balance each joint exactly, with no
-  cable pushing and nothing in the removed member.
-- A `q` or a reaction that's given a value has that value in every such set of forces.
-- One that's undetermined has different values in two such sets.
-- In a case that falls, there are no such forces.
-- A case that stands has no free motion, and each motion that's given is free.
-- Each locked-in stress balances with no load.
+Verdicts (src/analysis.stet, src/survey.stet and src/main.stet):
 
-Those claims are on `Analysis.solve`, in src/analysis.stet. The rest is **only tested**:
+- A case falls just if no forces hold it. Otherwise it's movable if it has a free motion, and stands
+  if it has none.
+- The summary is written from the whole structure's verdict, and from a list that has each bar and
+  cable once, with the verdict for the structure without it. Each section is written from the answer
+  for its own case.
+- Apart from `--help`, exit code 0 means that the whole structure stands, and 1 that it doesn't. Both
+  mean that the whole report was printed.
+
+Forces (src/outcome.stet and src/relations.stet):
+
+- A `q` or a reaction that's given a value has that value in all forces that hold the case. A cable's
+  is never negative.
+- One that's undetermined has different values in two sets of forces that hold the case.
+- Whatever values you choose for the members that "depend on stiffness", the relations give forces
+  that balance each joint exactly. It's for you to choose values that leave no cable pushing.
+- All forces that hold the case meet the relations, so no locked-in stress is left out.
+- Each locked-in stress balances with no load. It has 1 in its own member that "depends on stiffness",
+  0 in the other such members, and nothing in a slack cable or any other determined element.
+
+Motions (src/outcome.stet and src/mechanisms.stet):
+
+- Each motion is free, moves some joint, and names just the cables that it slackens.
+- In a case that falls, the loads drive the motion. If it names no cable, no forces balance the loads.
+  Otherwise some forces do, and in all of them one of the named cables pushes. That needn't be the
+  shortest such list of cables, or the only one.
+- In a movable case, every motion in which the members keep their lengths and the supports hold is a
+  mix of the two-way motions, and none of those is a mix of the others.
+- Each slack cable slackens in some one-way motion. Those are only examples.
+
+The proofs begin with the structure that was read, and end with the values that the report is written
+from. The rest is **only tested**:
 
 - that the search always ends, with evidence that passes
-- that no locked-in stress or two-way motion is left out
-- which cables are named as pushing or slackening
-- reading the model, and writing the report with its relations and decimals
+- reading the model, and refusing a bad one
+- writing the report: its words, names, relations and decimals, the scale of each motion, and that each
+  cable gets a section
 
-test/read_back.py checks the printed reports for random models against a separate, plain solver.
+Three scripts in test/, which need python3, read back every section of the printed reports, and check
+them with separate, plain statics. A bar's removal has no section, so they check its verdict by running
+the model without that bar.
+
+| Script | Models | Bars' verdicts |
+|-|-|-|
+| read_back.py | 300 random ones of up to 5 joints, and 30 of 7 to 12 | all |
+| bridge.py | four stayed bridges, of 36 to 84 members | all in two, and every eleventh in the others |
+| large.py | an irregular tower in space, of 96 members | four |

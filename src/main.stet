@@ -32,12 +32,12 @@ fn explain(mistake: Mistake) -> Text {
 }
 
 fn main() -> u8 {
-  // It exits with 0 only if the model that was read stands, and with 1 only if it doesn't.
+  // Unless the report is lost, it exits with 0 if the model stands, and with 1 if it doesn't.
   claim every model_file.parse(_) returned structure {
     result == 3 or result == if is_right_verdict(structure, none, :stands) { 0 } else { 1 }
   }
 
-  // Apart from --help, those codes always mean that a model was read and its whole report printed.
+  // Apart from --help, 0 and 1 always mean that a model was solved and its whole report printed.
   claim if result <= 1 {
     after cli.read<Options>(_, _, _, _, _) returned _ {
       any survey.run(_, _) returned findings { io.printed() == findings.report }
