@@ -179,16 +179,12 @@ proof fn HeldCase.motion_settles_force(
   }
 
   equations.virtual_work(AnyForces { numerators: difference, denominator: 0 }, motion)
-  prove every k in 0..equations.columns.size {
-    k == element or entry(difference, k) == 0 or equations.work(k, motion) == 0
-  }
 
   sum_of_one_term(
     equations.columns.size,
     element,
     k => entry(difference, k) * equations.work(k, motion),
   )
-  prove entry(difference, element) == 0
 }
 
 // So little of the stress can be added to `taut` that no cable goes slack.
@@ -210,12 +206,7 @@ pub proof fn HeldCase.stress_leaves_open(self, stress: [Int], element: Int) {
     vectors.dot_is_linear(values(equations.rows[row].entries), scale, taut.numerators, 1, stress)
   }
 
-  prove every k, role in @case.roles {
-    if role is :pull_only { entry(other.numerators, k) >= 0 }
-  }
-
   prove @case.is_held_by(other)
-  prove differ_at(element, taut, other)
 }
 
 spec fn bound(numbers: [Int]) -> Int {

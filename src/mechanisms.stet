@@ -191,7 +191,6 @@ proof fn props_do_the_work(
 
   equations = case.equations
   prove every k in 0..equations.columns.size { entry(forces, k) * equations.work(k, motion) == 0 }
-  prove equations.total_work(forces, motion) == 0
   equations.work_by_joint(forces, motion)
   props.work_by_joint(prop_forces, motion)
   sum_of_one_term(

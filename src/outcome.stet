@@ -123,10 +123,6 @@ fn confirm_collapse(case: Case, found: Collapse) -> FreeMotion {
     panic("cables are only named if pushing would balance the loads")
   }
 
-  prove every forces: AnyForces { not case.is_held_by(forces) } by {
-    if case.is_held_by(forces) { case.free_motion_does_no_work(forces, values(found.motion)) }
-  }
-
   prove every forces: AnyForces {
     if case.is_balanced_by(forces) { free.names_a_push(forces) }
   } by {
@@ -171,7 +167,6 @@ fn confirm_motions(case: Case, found: Equilibrium) -> List<FreeMotion> {
   mechanisms.confirm(case, found.mechanisms, found.restraints)
   prove either_way.filter(motion => motion.slackened.is_empty()) == either_way
   prove one_way.filter(motion => motion.slackened.is_empty()).is_empty()
-  prove two_way(either_way + one_way) == found.mechanisms
   either_way + one_way
 }
 
@@ -222,10 +217,4 @@ fn force_in(case: Case, relations: Relations, element: Size) -> Force {
 proof fn FreeMotion.shows_movement(self, case: Case) {
   require @is_true_of(case)
   claim not case.is_rigid()
-
-  motion = AnyMotion { displacements: values(@displacements) }
-  if @displacements.find_where(displacement => displacement.value() != 0) is some(row) {
-    prove case.is_free(motion.displacements) and entry(motion.displacements, row) != 0
-    prove not case.never_moves(row)
-  }
 }

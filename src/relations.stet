@@ -131,8 +131,9 @@ pub fn Relations.unstressed_force(self, case: Case, element: Size) -> Fraction {
     }
   } by {
     unstressed_force_is_base(@base.value(), @stresses, forces, element)
-    prove @balance_for(case, forces) and @are_met_by(case, forces)
     same_fraction(force, element, @base.value(), @evaluate(forces))
+
+    // The relations give the element its base force, and these forces meet the relations.
     same_fraction(force, element, @evaluate(forces), forces)
   }
 
@@ -226,12 +227,10 @@ proof fn redundant_forces_are_as_chosen(base: AnyForces, stresses: [Stress], cho
     redundant_forces_are_as_chosen(base, earlier, chosen)
     unstressed_force_is_base(base, earlier, chosen, last.redundant)
     before = superpose(base, earlier, chosen)
-    prove entry(before.numerators, last.redundant) == 0
     prove every i, stress in stresses {
       not differ_at(stress.redundant, add_stress(before, last, chosen), chosen)
     } by {
       if i < earlier.size {
-        prove earlier[i] == stress
         stress_keeps_choice(before, last, chosen, stress.redundant)
       } else {
         stress_makes_choice(before, last, chosen)

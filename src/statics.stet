@@ -196,6 +196,8 @@ pub proof fn Case.driven_motion_needs_a_push(self, forces: AnyForces, motion: [I
   elements = range_list(0, @roles.size)
   terms = elements.map(k => entry(forces.numerators, k) * @equations.work(k, motion))
   @equations.virtual_work(forces, motion)
+
+  // These terms and the loads' work add up to zero, so one of them is negative.
   prove terms.sum() < 0
   prove any k in 0..@roles.size { terms[k] < 0 }
 }
