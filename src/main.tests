@@ -83,6 +83,13 @@ test "input that can't be used exits with 2, and prints no report" with scenario
   })
 }
 
+test "a load that follows a comment and a lone CR isn't quietly lost" with scenarios {
+  with_model("{hanger} # its weight\rload C 0 9\n", () => {
+    message = "struts: line 8: the line has a line break that isn't LF or CR LF\n"
+    expect run_command("--summary model") == CommandResult { exit_code: 2, stderr: message }
+  })
+}
+
 test "if its reader stops early, it exits quietly with 141, though the structure stands"
     with scenarios {
   with_model("", () => {
