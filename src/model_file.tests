@@ -1,5 +1,5 @@
 import big { Integer }
-import ./samples { numbers }
+import ./samples { numbers, random_model }
 
 test "numbers share one denominator, and a joint's loads add up" {
   model = parse("joint A 1/2 -3\nload A 0.2 1\nload A 1/3 -1")
@@ -16,6 +16,35 @@ test "a support holds the axes that it names, or else all of them" {
 test "lines may come in any order, with comments, tabs, CR LF and a byte-order mark" {
   model = parse("\u{FEFF}cable\tstay B A # old\r\n\r\n# joints\r\n joint A 0 0\r\njoint B 1 0")
   expect model.elements == [:member(Member { name: "stay", kind: :cable, from: 1, to: 0 })]
+}
+
+// All that Unicode says must end a line, and what converting a file twice makes of CR LF.
+table LineEnding      | text: Str {
+  lf                  | "\n"
+  cr_lf               | "\r\n"
+  cr_cr_lf            | "\r\r\n"
+  cr                  | "\r"
+  vertical_tab        | "\u{B}"
+  form_feed           | "\u{C}"
+  next_line           | "\u{85}"
+  line_separator      | "\u{2028}"
+  paragraph_separator | "\u{2029}"
+}
+
+test "however a line ends, every line is read or the model is refused" (seed: u64, position: u8) {
+  ending = each(LineEnding.all)
+  comment = each("", "#", " # a note\t\u{5D0}\u{200F} ")
+  plain = random_model(seed)
+  var lines = plain.lines().map(line => "{line}\n")
+  index = Int(position) % lines.size
+  lines[index] = "{lines[index].trim()}{comment}{ending.text}"
+
+  model = parse(lines.join("")) catch mistake {
+    expect not ending.text.ends_with("\n") and mistake.line_number is not none
+    return
+  }
+
+  expect model == parse(plain)
 }
 
 fn mistake_in(text: Str) -> Mistake? {
