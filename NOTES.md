@@ -22,6 +22,7 @@
 9. The loads drive the motion that's shown for a case that falls. Cables are only named as having to
    push if pushing would balance the loads.
 10. Each verdict is shown with its own member, and a model only exits with 0 if the whole of it stands.
+11. No line of my model is quietly skipped. Each is read, or the model is refused.
 
 ## Other rules
 - A force is determined if the equations and the rule that cables only pull together leave it one
@@ -37,5 +38,7 @@
 - Decimals have six significant digits, or all their whole digits if there are more.
 - A name is any word without `#` or a control character, and case matters. Bars and cables share one
   set of names, and joints have another.
+- Lines end with LF or CR LF. Any other line break within a line, such as a lone CR, is refused even in
+  a comment, since editors disagree on whether it begins a new line.
 - Two members may join the same joints, and two joints may be at the same point. A member of no
   length, a repeated support and a model with no joints are refused.

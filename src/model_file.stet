@@ -48,6 +48,12 @@ fn split_lines(text: Str) -> List<Line> {
   var lines = List<Line>()
   for index, content in text.trim_prefix("\u{FEFF}").lines() {
     line = Line { number: index + 1, words: content.cut('#').0.words().list() }
+
+    // A comment mustn't swallow what an editor may show as the next line.
+    if content.trim().char_list().any(is_other_line_break) {
+      fail line.mistake("the line has a line break that isn't LF or CR LF")
+    }
+
     if line.words.any(word => word.char_list().any(c => c.is_unsafe_to_print())) {
       fail line.mistake("the line has a control character")
     }
@@ -56,6 +62,10 @@ fn split_lines(text: Str) -> List<Line> {
   }
 
   lines
+}
+
+fn is_other_line_break(c: Char) -> Bool {
+  c is '\r' | '\u{B}' | '\u{C}' | '\u{85}' | '\u{2028}' | '\u{2029}'
 }
 
 fn Line.mistake(self, message: Str) -> Mistake { Mistake { line_number: @number, message } }
