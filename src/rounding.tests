@@ -9,6 +9,12 @@ test "a decimal is marked unless it's exact" {
   expect decimal(number("123456789.5")) == "~123456790"
 }
 
+test "rounding up to a power of ten doesn't add a seventh digit" {
+  expect decimal(number("0.99999999")) == "~1.00000"
+  expect decimal(number("-99999.96")) == "~-100000"
+  expect decimal(number("999999.5")) == "~1000000"
+}
+
 test "a tiny force is never written as zero" {
   expect decimal(number("1/3000000000000")) == "~0.000000000000333333"
 }
