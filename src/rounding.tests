@@ -1,3 +1,5 @@
+import big { Integer }
+
 fn number(text: Str) -> Fraction { Fraction.parse(text) else panic("it should be a number") }
 
 test "a decimal is marked unless it's exact" {
@@ -29,4 +31,30 @@ test "it agrees with floating point to half of the sixth digit" (factor: i16, sq
   written = text.trim_prefix("~").to_float() else panic("it should be a decimal")
   expected = F64(factor) / 7.0 * F64(square).sqrt()
   expect (written - expected).abs() <= expected.abs() * 0.000005
+}
+
+test "a root is the nearest decimal with six digits, or with all its whole digits" (
+  drawn: u32,
+  nudge: i16,
+) {
+  // Half of these are close to a power of ten, where rounding carries.
+  numerator = Integer.from_int(each(Int(drawn) + 1, 1_000_000_000 + Int(nudge)))
+  ten = Integer.from_int(10)
+  square = Fraction(numerator.mul(ten.pow(8)), ten.pow(each(0..24)))
+  text = decimal_times_root(number("1"), square)
+
+  (whole, after_point) = text.trim_prefix("~").cut('.')
+  places = after_point else ""
+  digits = (whole + places).to_int() else panic("it should be a decimal")
+  digit_count = "{digits}".size
+  is_rounded = text.starts_with("~")
+  expect places.is_empty() or digit_count <= 6
+  expect digit_count >= 6 or not is_rounded
+
+  // Twice the root, in units of the last place, is within 1 of twice the digits.
+  target = square.numerator.mul(ten.pow(2 * places.size)).mul(Integer.from_int(4))
+  squares =
+    [-1, 0, 1].map(step => Integer.from_int(2 * digits + step).pow(2).mul(square.denominator))
+  expect squares[0].compare(target) <= 0 and target.compare(squares[2]) < 0
+  expect is_rounded == (squares[1] != target)
 }
