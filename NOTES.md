@@ -35,7 +35,8 @@
 - Where several cables are named as having to push, at least one of them would, and perhaps not all.
 - Which undetermined members say "depends on stiffness", and which get relations to those, is an
   arbitrary choice. They all depend on stiffness.
-- Decimals have six significant digits, or all their whole digits if there are more.
+- Decimals have six significant digits, or all their whole digits if there are more. An exact one
+  has no zeros at the end of its places.
 - A name is any word without `#` or a control character, and case matters. Bars and cables share one
   set of names, and joints have another.
 - Lines end with LF or CR LF. Any other line break within a line, such as a lone CR, is refused even in

@@ -29,8 +29,14 @@ fn signed_root(is_negative: Bool, square: Fraction) -> Text {
 
   // The whole number nearest to a root is half of one more than twice that root, rounded down.
   quadrupled = scaled.shl(2).div_rem(denominator) else panic("a denominator is never zero")
-  digits = quadrupled.quotient.sqrt().add(Nat.from_u64(1)).shr(1)
+  var digits = quadrupled.quotient.sqrt().add(Nat.from_u64(1)).shr(1)
   is_exact = digits.pow(2).mul(denominator) == scaled
+
+  // Rounding up may carry into a seventh digit, as from 9.999999 to 10.00000.
+  if places > 0 and digits == six_digits.mul(Nat.from_u64(10)) {
+    digits = six_digits
+    places -= 1
+  }
 
   padded = digits.decimal().pad_start(places + 1, '0')
   point = padded.size - places
