@@ -37,11 +37,10 @@ fn main() -> u8 {
     result == 3 or result == if is_right_verdict(structure, none, :stands) { 0 } else { 1 }
   }
 
-  // Apart from --help, 0 and 1 always mean that a model was solved and its whole report printed.
+  // 0 and 1 always mean that a model was solved and its whole report printed. For --help, cli.read
+  // ends the program itself, so main doesn't return.
   claim if result <= 1 {
-    after cli.read<Options>(_, _, _, _, _) returned _ {
-      any survey.run(_, _) returned findings { io.printed() == findings.report }
-    }
+    any survey.run(_, _) returned findings { io.printed() == findings.report }
   }
 
   // The model that's solved is the one that was read.

@@ -83,6 +83,21 @@ test "input that can't be used exits with 2, and prints no report" with scenario
   })
 }
 
+test "a wrong command line exits with 2, and prints no report" with scenarios {
+  arguments = each("--sumary model", "model model", "--summary=maybe model")
+  with_model(canopy, () => {
+    run = run_command(arguments)
+    expect run.exit_code == 2 and run.stdout == "" and run.stderr.contains("--help")
+  })
+}
+
+test "--help describes a model's lines, and exits with 0" with scenarios {
+  with_model("", () => {
+    run = run_command("--help")
+    expect run.exit_code == 0 and run.stdout.contains("cable NAME JOINT JOINT")
+  })
+}
+
 test "a load that follows a comment and a lone CR isn't quietly lost" with scenarios {
   with_model("{hanger} # its weight\rload C 0 9\n", () => {
     message = "struts: line 8: the line has a line break that isn't LF or CR LF\n"
