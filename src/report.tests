@@ -74,6 +74,11 @@ test "a case that needs a cable to push names it, and shows no forces" {
     """
 }
 
+test "where either of two cables could do the pushing, it doesn't say that both would have to" {
+  text = section("{hanger}\ncable spare A C\nload C -3 12")
+  expect text.contains("one of these would have to push: cable left, cable spare.\n")
+}
+
 expect section("joint A 0 0").contains("Forces: none, since there are no members or supports.\n")
 expect section(hanger, 0).contains("No forces can balance the loads")
 

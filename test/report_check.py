@@ -129,13 +129,23 @@ def check_solution(model, verdict, paragraphs):
     assert (verdict == "MOVABLE") == bool(headed("The loads balance, but the structure can move"))
 
 
+def reason_for_falling(cables):
+    """Of several cables, the motion only shows that some one of them would push."""
+    if not cables:
+        return "No forces can balance the loads in this shape."
+    opening = "To balance the loads in this shape,"
+    if len(cables) == 1:
+        return f"{opening} {cables[0]} would have to push."
+    return f"{opening} one of these would have to push: {', '.join(cables)}."
+
+
 def check_section(model, verdict, body):
     paragraphs = body.strip().split("\n\n")
     if verdict == "FALLS":
         motion, slackened = check_free_motion(model, *paragraphs)
         assert dot(motion, model.loads) > 0
         assert bool(slackened) == (eliminate(model.columns, model.loads)[1] is not None)
-        assert ("would have to push" if slackened else "No forces can balance") in paragraphs[0]
+        assert paragraphs[0] == reason_for_falling(slackened)
     else:
         check_solution(model, verdict, paragraphs)
 
