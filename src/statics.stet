@@ -26,13 +26,6 @@ pub spec fn Forces.numerator(self, element: Int) -> Int { entry(values(@numerato
 
 pub fn Forces.at(self, element: Size) -> Fraction { Fraction(@numerators[element], @denominator) }
 
-pub fn Forces.differs_at(self, element: Size, other: Forces) -> Bool {
-  claim result == differ_at(element, @value(), other.value())
-
-  mine = @numerators[element].mul(other.denominator)
-  mine.compare(other.numerators[element].mul(@denominator)) != 0
-}
-
 spec fn Role.can_carry(self, force: Int) -> Bool {
   match self {
     :two_way => true
