@@ -7,6 +7,9 @@
   tensegrity that prestress would stiffen.
 - **Are bars among the "members that can't be removed"?** The spec only repeats the solution for
   cables. Each bar is taken out too, but only its verdict is shown.
+- **Should names that look the same be the same name?** Names are compared byte by byte. So a cable
+  that's pasted twice, once with a no-break or zero-width space after its name, counts as two cables,
+  and each is said to be removable. The alternative is to refuse such characters in names.
 
 ## Rules that must always hold
 1. In every solution that I'm shown, the forces at each joint balance exactly. Where it has relations,

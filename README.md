@@ -22,8 +22,9 @@ The last command prints:
       cable west   FALLS    can't be removed
 
 With no file, it reads standard input. It exits with 0 if the whole structure stands, 1 if that
-falls or is movable, 2 if the model can't be read, and 3 if the report can't be written. If the
-report's reader stops early, as `head` does, it exits quietly with 141.
+falls or is movable, 2 if the command line is wrong or the model can't be read, and 3 if the report
+can't be written. If the report's reader stops early, as `head` does, it exits quietly with 141. Any
+other code means that it crashed or ran out of memory, and says nothing about the structure.
 
 ## Writing a model
 
@@ -65,7 +66,8 @@ taken exactly, so rounding `1/3` to `0.333` can hide a mechanism, or turn it int
 
 There's no limit on size, but exact numbers grow. On four cores, a regular truss of 500 members took
 8 seconds. An irregular tower took 8 seconds at 160 members, and a minute and 1.2 GB at 240. Such
-reports have very long lines, so use `--summary` or `less -S`.
+reports have very long lines, so use `--summary` or `less -S`. Memory also grows with the square of the
+number of joints: 1,000 of them took 1 GB in a plane, even with no members.
 
 ## What's proved, checked and tested
 
