@@ -1,15 +1,7 @@
 # Notes
 
 ## Open questions
-- **Does a structure stand if its loads balance but it can move?** A hanging weight and a pole
-  balanced on its tip are both like that, and equilibrium can't tell the safe one from the other.
-  Such a case gets a verdict of its own, MOVABLE, and is never called standing. That includes a
-  tensegrity that prestress would stiffen.
-- **Are bars among the "members that can't be removed"?** The spec only repeats the solution for
-  cables. Each bar is taken out too, but only its verdict is shown.
-- **Should names that look the same be the same name?** Names are compared byte by byte. So a cable
-  that's pasted twice, once with a no-break or zero-width space after its name, counts as two cables,
-  and each is said to be removable. The alternative is to refuse such characters in names.
+None.
 
 ## Rules that must always hold
 1. In every solution that I'm shown, the forces at each joint balance exactly. Where it has relations,
@@ -26,8 +18,16 @@
    push if pushing would balance the loads.
 10. Each verdict is shown with its own member, and a model only exits with 0 if the whole of it stands.
 11. No line of my model is quietly skipped. Each is read, or the model is refused.
+12. A case is never shown as WITHIN if any forces that hold it would overload a member, and never as
+    OVERLOADED if some keep within every limit.
+13. Neither factor, "sure" or "at best", is ever overstated, and neither is short by 0.001 or more of
+    what the limits allow.
+14. No margin relies on a pushing cable, or on the cable that's out.
 
 ## Other rules
+- A case whose loads balance but which can move is MOVABLE, and is never called standing. That includes
+  a tensegrity that prestress would stiffen.
+- Each bar is taken out too, but that appears only in the summary.
 - A force is determined if the equations and the rule that cables only pull together leave it one
   value, even if the equations alone don't.
 - A cable is called slack only if no solution puts it in tension. Locked-in stresses that would need
@@ -41,8 +41,13 @@
 - Decimals have six significant digits, or all their whole digits if there are more. An exact one
   has no zeros at the end of its places.
 - A name is any word without `#` or a control character, and case matters. Bars and cables share one
-  set of names, and joints have another.
+  set of names, and joints have another. Names are compared exactly as written, so two that only look
+  the same are different.
 - Lines end with LF or CR LF. Any other line break within a line, such as a lone CR, is refused even in
   a comment, since editors disagree on whether it begins a new line.
 - Two members may join the same joints, and two joints may be at the same point. A member of no
   length, a repeated support and a model with no joints are refused.
+- A capacity for a bar's push is written as a number above zero, like the one for its pull.
+- Strength is judged by the limits on q alone. So where a limit was rounded down, a force that's a hair
+  under its capacity may be over its limit, and rounding may decide which members "limited by" names.
+- A cable that carries nothing isn't at a capacity, so "limited by" never names a slack one.
