@@ -35,6 +35,7 @@ other code means that it crashed or ran out of memory, and says nothing about th
 | `bar NAME JOINT JOINT` | A member that can pull or push. |
 | `cable NAME JOINT JOINT` | A member that can only pull. |
 | `load JOINT X Y [Z]` | A force on the joint. Several on one joint add up. |
+| `capacity MEMBER PULL [PUSH]` | The greatest force that the member may carry, above zero. A bar needs both numbers, and a cable takes only PULL. |
 
 Numbers look like `3`, `-2.5` or `7/3`, in any consistent units. Lines may come in any order, and
 `#` begins a comment. Members weigh nothing, so enter their weight as loads. For a roller on a

@@ -1,7 +1,7 @@
 // Exact fractions of any size, as they're read from a model and written in a report.
 import big { Integer, Nat }
 import system
-import ./integers { divide_exactly, gcd, is_negative, lcm, one }
+import ./integers { divide_exactly, gcd, is_negative, is_positive, lcm, one }
 
 // It's in lowest terms with a positive denominator, so `==` compares values.
 pub type Fraction { pub readonly numerator: Integer, pub readonly denominator: Integer }
@@ -51,6 +51,8 @@ fn parse_digits(text: Str) -> Integer? {
 pub fn Fraction.is_zero(self) -> Bool { @numerator.is_zero() }
 
 pub fn Fraction.is_one(self) -> Bool { @numerator == @denominator }
+
+pub fn Fraction.is_positive(self) -> Bool { is_positive(@numerator) }
 
 pub fn Fraction.is_negative(self) -> Bool { is_negative(@numerator) }
 

@@ -14,6 +14,7 @@ import ./survey
 //   bar NAME JOINT JOINT
 //   cable NAME JOINT JOINT
 //   load JOINT X Y [Z]
+//   capacity MEMBER PULL [PUSH]
 // Numbers look like 3, -2.5 or 7/3, and # begins a comment.
 //
 // Exits with 0 if the whole structure stands, and with 1 if it falls or can move.

@@ -60,6 +60,14 @@ test "a tensegrity prism has one hidden mechanism and one locked-in stress" with
   })
 }
 
+test "capacities change no report or exit code, though the members are overloaded" with scenarios {
+  arguments = each("", "--summary")
+  with_model("", () => {
+    run = run_command(arguments, input: "{hanger}\ncapacity left 1/7\ncapacity right 0.1")
+    expect run == run_command(arguments, input: hanger) and run.exit_code == 0
+  })
+}
+
 test "a model on standard input that falls exits with 1" with scenarios {
   arguments = each("", "-")
   with_model("", () => {

@@ -2,7 +2,7 @@
 import ./fraction { Fraction, common_denominator }
 import ./integers { zero }
 import ./structure {
-  Dimensions, Element, Joint, Member, MemberKind, Structure, Support, axis_names,
+  Capacity, Dimensions, Element, Joint, Member, MemberKind, Structure, Support, axis_names,
 }
 
 // `line_number` is none for a mistake in the model as a whole.
@@ -16,7 +16,7 @@ type DraftJoint { name: Text, position: List<Fraction>, loads: List<List<Fractio
 type Draft {
   joints: List<DraftJoint> = [],
   joint_indexes: Map<Text, Size> = Map(),
-  member_names: Set<Text> = Set(),
+  member_indexes: Map<Text, Size> = Map(),  // Where each member is among the elements.
   elements: List<Element> = [],
 }
 
@@ -31,13 +31,22 @@ pub fn parse(text: Str) -> Structure {
 
   for line in lines {
     match line.words[0] {
-      "joint" => {}
+      "joint" | "capacity" => {}
       "support" => draft.add_support(line)
       "bar" => draft.add_member(line, :bar)
       "cable" => draft.add_member(line, :cable)
       "load" => draft.add_load(line)
-      other => fail line.mistake("expected joint, support, bar, cable or load, but found '{other}'")
+      other => {
+        fail line.mistake(
+          "expected joint, support, bar, cable, load or capacity, but found '{other}'"
+        )
+      }
     }
+  }
+
+  // The capacities are read last, so that each may name a member that's declared below it.
+  for line in lines {
+    if line.words[0] == "capacity" { draft.add_capacity(line) }
   }
 
   draft.finish()
@@ -125,12 +134,12 @@ fn Draft.add_member(edit self, line: Line, kind: MemberKind) {
 
   from = @find_joint(line, from_name)
   to = @find_joint(line, to_name)
-  if @member_names.has(name) { fail line.mistake("there's already a member named {name}") }
+  if @member_indexes.has(name) { fail line.mistake("there's already a member named {name}") }
   if @joints[from].position == @joints[to].position {
     fail line.mistake("{name} has no length, since its ends are at the same point")
   }
 
-  @member_names.add(name)
+  @member_indexes[name] = @elements.size
   @elements.push(:member(Member { name, kind, from, to }))
 }
 
@@ -143,6 +152,29 @@ fn Draft.add_load(edit self, line: Line) {
   }
 
   @joints[joint].loads.push(load)
+}
+
+fn Draft.add_capacity(edit self, line: Line) {
+  [_, name, ..] = line.words else fail line.mistake("expected: capacity MEMBER PULL [PUSH]")
+  index = @member_indexes.get(name) else fail line.mistake("there's no member named {name}")
+  :member(member) = @elements[index] else panic("only members have names")
+  if member.capacity is not none { fail line.mistake("{name} already has a capacity") }
+
+  forces = line.numbers()
+  if member.kind is :bar and forces.size != 2 {
+    fail line.mistake("{name} is a bar, so expected: capacity MEMBER PULL PUSH")
+  }
+
+  if member.kind is :cable and forces.size != 1 {
+    fail line.mistake("{name} is a cable, so expected: capacity MEMBER PULL")
+  }
+
+  if not forces.all(force => force.is_positive()) {
+    fail line.mistake("a capacity has to be above zero")
+  }
+
+  capacity = Capacity { pull: forces[0], push: forces.get(1) }
+  @elements[index] = :member(Member { ..member, capacity })
 }
 
 fn Draft.finish(self) -> Structure {

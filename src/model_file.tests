@@ -1,5 +1,5 @@
 import big { Integer }
-import ./samples { numbers, random_model }
+import ./samples { number, numbers, random_model }
 
 test "numbers share one denominator, and a joint's loads add up" {
   model = parse("joint A 1/2 -3\nload A 0.2 1\nload A 1/3 -1")
@@ -54,7 +54,7 @@ fn mistake_in(text: Str) -> Mistake? {
 
 test "each mistake is explained, with its line" {
   (line, message) = each(
-    ("beam b A B", "expected joint, support, bar, cable or load, but found 'beam'"),
+    ("beam b A B", "expected joint, support, bar, cable, load or capacity, but found 'beam'"),
     ("joint C 1", "expected: joint NAME X Y [Z]"),
     ("joint C 1 2 3", "expected 2 coordinates, as the first joint has"),
     ("joint C 1 1/0", "'1/0' isn't a number like 3, -2.5 or 7/3"),
@@ -74,6 +74,40 @@ test "each mistake is explained, with its line" {
   )
 
   text = "joint A 0 0\njoint B 1 0\nbar tie A B\n{line}"
+  expect mistake_in(text) == Mistake { line_number: 4, message }
+}
+
+test "a capacity goes with its member, wherever its line is, and changes nothing else" {
+  plain = "joint A 0 0\njoint B 1 0\nsupport A\nbar b A B\ncable c A B\ncable d A B"
+  var expected = parse(plain)
+  bar = Capacity { pull: number("2.5"), push: number("7/3") }
+  cable = Capacity { pull: number("9"), push: none }
+  expected.elements[2] = :member(Member { name: "b", kind: :bar, from: 0, to: 1, capacity: bar })
+  expected.elements[4] =
+    :member(Member { name: "d", kind: :cable, from: 0, to: 1, capacity: cable })
+  expect parse("capacity d 9\n{plain}\ncapacity b 2.5 7/3") == expected
+}
+
+test "each mistake in a capacity is explained, with its line" {
+  (line, message) = each(
+    ("capacity", "expected: capacity MEMBER PULL [PUSH]"),
+    ("capacity A 1", "there's no member named A"),
+    ("capacity Stay 1", "there's no member named Stay"),
+    ("capacity old 5", "old already has a capacity"),
+    ("capacity tie", "tie is a bar, so expected: capacity MEMBER PULL PUSH"),
+    ("capacity tie 1", "tie is a bar, so expected: capacity MEMBER PULL PUSH"),
+    ("capacity tie 1 2 3", "tie is a bar, so expected: capacity MEMBER PULL PUSH"),
+    ("capacity stay", "stay is a cable, so expected: capacity MEMBER PULL"),
+    ("capacity stay 1 2", "stay is a cable, so expected: capacity MEMBER PULL"),
+    ("capacity stay 1e3", "'1e3' isn't a number like 3, -2.5 or 7/3"),
+    ("capacity stay 0.0", "a capacity has to be above zero"),
+    ("capacity tie -1 2", "a capacity has to be above zero"),
+    ("capacity tie 1 -2", "a capacity has to be above zero"),
+    ("capacity tie 1 0", "a capacity has to be above zero"),
+  )
+
+  members = "bar tie A B\ncable stay A B\ncable old A B"
+  text = "joint A 0 0\njoint B 1 0\ncapacity old 5\n{line}\n{members}"
   expect mistake_in(text) == Mistake { line_number: 4, message }
 }
 

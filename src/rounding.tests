@@ -1,6 +1,5 @@
 import big { Integer }
-
-fn number(text: Str) -> Fraction { Fraction.parse(text) else panic("it should be a number") }
+import ./samples { number }
 
 test "a decimal is marked unless it's exact" {
   expect decimal(number("0")) == "0"

@@ -1,6 +1,7 @@
 // Models and helpers that several modules' tests share.
 import big { Integer }
 import random
+import ./fraction { Fraction }
 import ./model_file
 import ./search { Equilibrium, find_evidence }
 import ./statics { Case }
@@ -21,6 +22,8 @@ pub const hanger = """
 
 // The same with a third cable, straight up, as the first element.
 pub const three_cables = "joint D 0 4\ncable middle D C\n{hanger}\nsupport D"
+
+pub fn number(text: Str) -> Fraction { Fraction.parse(text) else panic("it should be a number") }
 
 pub fn numbers(values: [Int]) -> List<Integer> { values.map(value => Integer.from_int(value)) }
 

@@ -13,7 +13,10 @@ pub type Dimensions = Int where 2 <= it <= 3
 pub data Joint { name: Text, position: List<Integer>, load: List<Integer> }
 
 pub type MemberKind = bar | cable
-pub data Member { name: Text, kind: MemberKind, from: Size, to: Size }
+pub data Member { name: Text, kind: MemberKind, from: Size, to: Size, capacity: Capacity? = none }
+
+// The greatest forces that a member may carry, each above zero. Only a bar has a push.
+pub data Capacity { pull: Fraction, push: Fraction? }
 
 // Holds a joint along one axis, so a pin is two or three of these.
 pub data Support { joint: Size, axis: Size }
