@@ -62,6 +62,14 @@ pub fn Fraction.mul(self, other: Fraction) -> Fraction {
   Fraction(@numerator.mul(other.numerator), @denominator.mul(other.denominator))
 }
 
+pub fn Fraction.div(self, other: Fraction) -> Fraction {
+  Fraction(@numerator.mul(other.denominator), @denominator.mul(other.numerator))
+}
+
+pub fn Fraction.floor(self) -> Integer {
+  (@numerator.div_rem_floor(@denominator) else panic("a denominator is never zero")).quotient
+}
+
 pub fn common_denominator(numbers: [Fraction]) -> Integer {
   var common = one
   for number in numbers { common = lcm(common, number.denominator) }
