@@ -56,6 +56,10 @@ pub fn Fraction.is_positive(self) -> Bool { is_positive(@numerator) }
 
 pub fn Fraction.is_negative(self) -> Bool { is_negative(@numerator) }
 
+pub fn Fraction.is_at_most(self, other: Fraction) -> Bool {
+  @numerator.mul(other.denominator).compare(other.numerator.mul(@denominator)) <= 0
+}
+
 pub fn Fraction.abs(self) -> Fraction { Fraction { ..self, numerator: @numerator.abs() } }
 
 pub fn Fraction.mul(self, other: Fraction) -> Fraction {

@@ -1,7 +1,8 @@
 // Turns each member's capacity, which is a force, into limits on its q.
 import big { Integer }
 import ./fraction { Fraction }
-import ./integers { one }
+import ./integers { one, zero }
+import ./statics { Forces }
 import ./structure { Structure }
 
 pub table Side | sign: Int {
@@ -11,6 +12,22 @@ pub table Side | sign: Int {
 
 // The member's q, times its side's sign, may be as much as `q`, which is above zero.
 pub data Limit { member: Size, side: Side, q: Fraction }
+
+// The share of the limit that the forces use, which is 1 at the limit.
+pub fn Limit.usage(self, forces: Forces) -> Fraction {
+  Fraction(forces.numerators[@member].mul_int(@side.sign), forces.denominator).div(@q)
+}
+
+// This is 0 if the forces load no member toward a limit.
+pub fn highest_usage(limits: [Limit], forces: Forces) -> Fraction {
+  var highest = Fraction(zero, one)
+  for limit in limits {
+    usage = limit.usage(forces)
+    if not usage.is_at_most(highest) { highest = usage }
+  }
+
+  highest
+}
 
 // The limits are in the order of their members.
 pub fn limits_of(structure: Structure) -> List<Limit> {

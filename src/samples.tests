@@ -62,6 +62,23 @@ pub fn random_model(seed: u64) -> Text {
   model
 }
 
+// Most of its members have capacities, which are small, so that several are often reached at once.
+pub fn random_rated_model(seed: u64) -> Text {
+  var rng = random.new(seed)
+  plain = random_model(seed)
+  var model = copy plain
+  for line in plain.lines() {
+    [kind, name, ..] = line.words().list() else continue
+    if rng.below(5) == 0 { continue }
+    if kind == "cable" { model += "capacity {name} {1 + rng.below(2)}\n" }
+    if kind == "bar" {
+      model += "capacity {name} {1 + rng.below(2)} {1 + rng.below(2)}\n"
+    }
+  }
+
+  model
+}
+
 fn random_vector(edit rng: random.Rng, size: Size) -> Text {
   List.filled_by(size, _ => "{rng.below(4) - 1}/2").join(" ")
 }
