@@ -16,6 +16,12 @@ pub fn is_negative(number: Integer) -> Bool {
   number.compare(Integer.from_int(0)) < 0
 }
 
+pub fn sum(numbers: [Integer]) -> Integer {
+  var total = zero
+  for number in numbers { total = total.add(number) }
+  total
+}
+
 // The greatest common divisor, which is never negative.
 pub fn gcd(a: Integer, b: Integer) -> Integer { a.magnitude.gcd(b.magnitude).to_integer() }
 

@@ -1,14 +1,14 @@
-// Looks for the forces that use the most of a case's limits. Nothing here is trusted, since the
-// margins module checks the evidence.
+// Looks for the forces that use the most of a case's limits, and the least. Nothing here is
+// trusted, since the margins module checks the evidence.
 //
 // Any forces that hold the case are a *mix*: some amount of the base, and then of each locked-in
 // stress. The search is among those few amounts, so the joints always balance.
 import big { Integer }
 import ./fraction { Fraction }
-import ./integers { one, zero }
+import ./integers { one, sum, zero }
 import ./limits { Limit }
 import ./relations { Relations }
-import ./simplex { Region }
+import ./simplex { Multipliers, Region, unit }
 import ./statics { Case, Forces }
 import ./vectors { Sparse, indexes_where }
 
@@ -22,6 +22,11 @@ pub type Worst =
 pub data Peak {
   forces: Forces,           // They use as much of some limit as any forces use of any.
   ceilings: List<Weights>,  // For each limit, weights on just its member and some cables.
+}
+
+pub data Best {
+  forces: Forces,    // They use the least, and only reach the limits that all such forces do.
+  weights: Weights,  // They're on the members that reach a limit, and on cables that carry nothing.
 }
 
 pub fn find_worst(case: Case, relations: Relations, limits: [Limit]) -> Worst {
@@ -50,6 +55,66 @@ pub fn find_worst(case: Case, relations: Relations, limits: [Limit]) -> Worst {
   }
 
   :bounded(Peak { forces: mixed(relations, terms, worst_mix), ceilings })
+}
+
+// The member's q times `slope`, plus `constant`, mustn't be negative.
+type Bound { member: Size, constant: Integer, slope: Integer }
+
+// Here the amount of the base is a variable too, so the loads can grow until the limits stop them.
+pub fn find_best(case: Case, relations: Relations, limits: [Limit]) -> Best {
+  terms = terms_of(relations)
+  bounds = limits.map(limit => bound_for(limit))
+    + indexes_where(case.roles, role => role is :pull_only)
+      .map(cable => Bound { member: cable, constant: zero, slope: one })
+
+  constraints = bounds.map(bound => {
+    Sparse([bound.constant] + terms[bound.member].entries.map(term => term.mul(bound.slope)))
+  })
+
+  size = relations.stresses.size + 2
+  load = Sparse(unit(1, size))
+  var region = Region(constraints, size - 1)
+  if region.maximize(load) is :endless(direction) {
+    return Best { forces: mixed(relations, terms, direction[1..]), weights: [] }
+  }
+
+  // Among the best points, it leaves as many of the limits as it can.
+  region.keep_level(load)
+  var point = copy region.point
+  loop {
+    reached = indexes_where(constraints[..limits.size], each => each.dot(point).is_zero())
+    room = Sparse(List.filled_by(size, j => sum(reached.map(i => constraints[i].entries[j]))))
+    :top(multipliers) = region.maximize(room) else panic("a member is bounded on both sides")
+    if room.dot(region.point).is_zero() {
+      weights = weights_for(bounds, reached, multipliers, terms.size)
+      return Best { forces: mixed(relations, terms, point[1..]), weights }
+    }
+
+    // The sum of two points is between them, so it only reaches the limits that both do.
+    for j, edit entry in point { entry = entry.add(region.point[j]) }
+  }
+}
+
+fn bound_for(limit: Limit) -> Bound {
+  slope = limit.q.denominator.mul_int(-limit.side.sign)
+  Bound { member: limit.member, constant: limit.q.numerator, slope }
+}
+
+// The objective was the sum of the bounds that were reached, so each has its multiplier too.
+fn weights_for(
+  bounds: [Bound],
+  reached: [Size],
+  multipliers: Multipliers,
+  element_count: Size,
+) -> Weights {
+  var weights = List.filled(element_count, zero)
+  for i, bound in bounds {
+    multiplier =
+      multipliers.constraints[i].add(if reached.has(i) { multipliers.objective } else { zero })
+    weights[bound.member] = weights[bound.member].sub(multiplier.mul(bound.slope))
+  }
+
+  weights
 }
 
 // For each element, what each part of a mix adds to its numerator.

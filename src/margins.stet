@@ -5,12 +5,14 @@ import big { Integer }
 import ./fraction { Fraction }
 import ./integers { is_negative, is_positive, one }
 import ./limits { Limit, highest_usage }
-import ./margin_search { Weights, Worst }
+import ./margin_search { Best, Weights, Worst }
 import ./relations { Relations }
 import ./statics { Case, Forces }
-import ./vectors { Sparse }
+import ./vectors { Sparse, indexes_where }
 
 pub type Factor = up_to(Fraction) | unlimited
+
+pub data AtBest { factor: Factor, limited_by: List<Size> }
 
 // The factor that takes forces with this usage to their limit.
 fn factor_for(usage: Fraction) -> Factor {
@@ -67,6 +69,35 @@ fn confirm_ceiling(case: Case, relations: Relations, limit: Limit, weights: Weig
 
   total = confirm_weighted_sum(relations, weights)
   Fraction(total, relations.base.denominator.mul(own_weight)).div(limit.q)
+}
+
+// The largest factor at which some forces that hold the case are within the limits.
+pub fn confirm_best(case: Case, relations: Relations, limits: [Limit], best: Best) -> AtBest {
+  Best { forces, weights } = best
+  if not case.check_held_by(forces) { panic("the best forces hold the case") }
+  usage = highest_usage(limits, forces)
+  if usage.is_zero() { return AtBest { factor: :unlimited, limited_by: [] } }
+
+  // Each weight favors a change that would pass a limit or make a cable push. So at this factor the
+  // weighted sum is as large as it can be, and yet it has to grow with the loads.
+  reached = limits.filter(limit => usage.is_at_most(limit.usage(forces)))
+  if not reached.all(limit => is_positive(weights[limit.member].mul_int(limit.side.sign))) {
+    panic("a member that reaches a limit has a weight toward it")
+  }
+
+  is_limiting = List.filled_by(case.roles.size, k => reached.any(limit => limit.member == k))
+  for k, role in case.roles {
+    if is_limiting[k] or weights[k].is_zero() { continue }
+    if role is not :pull_only or not forces.numerators[k].is_zero() or is_positive(weights[k]) {
+      panic("the other weights are negative, and on cables that carry nothing")
+    }
+  }
+
+  if not is_positive(confirm_weighted_sum(relations, weights)) {
+    panic("the weighted sum grows with the loads")
+  }
+
+  AtBest { factor: factor_for(usage), limited_by: indexes_where(is_limiting, each => each) }
 }
 
 // Returns the weighted sum that all forces that hold the case share, over the base's denominator.

@@ -1,7 +1,7 @@
 import sim
 import tasks
 import ./limits { limits_of }
-import ./margin_search { Peak, find_worst }
+import ./margin_search { Peak, find_best, find_worst }
 import ./model_file
 import ./outcome
 import ./samples { hanger, number, numbers, random_rated_model, three_cables }
@@ -26,6 +26,15 @@ fn Rated.sure(self) -> Factor? { confirm_sure(@case, @relations, @limits, @worst
 
 fn Rated.refuses_worst(self, worst: Worst) -> Bool {
   _ = tasks.isolated(() => confirm_sure(@case, @relations, @limits, worst)) catch _ { return true }
+  false
+}
+
+fn Rated.best(self) -> Best { find_best(@case, @relations, @limits) }
+
+fn Rated.at_best(self) -> AtBest { confirm_best(@case, @relations, @limits, @best()) }
+
+fn Rated.refuses_best(self, best: Best) -> Bool {
+  _ = tasks.isolated(() => confirm_best(@case, @relations, @limits, best)) catch _ { return true }
   false
 }
 
@@ -84,9 +93,59 @@ test "false evidence for the sure factor is refused" {
   expect rated.refuses_worst(:runaway(rated.relations.base))
 }
 
+fn limited(factor: Str, members: [Size]) -> AtBest {
+  AtBest { factor: :up_to(number(factor)), limited_by: members }
+}
+
+test "at best, the load is shared so that several members reach their capacities" {
+  expect rate(rated_cables).at_best() == limited("31/20", [0, 1])
+  expect rate(rated_cables.replace("right 20", "right 4")).at_best() == limited("31/20", [0, 1, 2])
+}
+
+test "a member isn't named if the best factor can also be had with it below its capacity" {
+  // Either twin could be at its capacity, but needn't be unless they have nothing to spare.
+  twins = "cable twin A C\n{hanger}\ncapacity right 5\ncapacity twin 2\ncapacity left"
+  expect rate("{twins} 4").at_best() == limited("1", [2])
+  expect rate("{twins} 3").at_best() == limited("1", [0, 1, 2])
+}
+
+test "a cable can't push to relieve another member" {
+  // If the side cables were bars, they could take the uplift by pushing.
+  lifted = "{propped}\nload C 0 16\ncapacity middle 100 4"
+  expect rate(lifted).at_best() == limited("1/2", [0])
+  expect rate(lifted.replace("cable", "bar")).at_best().factor == :unlimited
+}
+
+test "the best factor is unlimited if there's no load, or members with no capacity can take it" {
+  model = each("{rated_cables}\nload C 0 8", "{three_cables}\ncapacity middle 1")
+  expect rate(model).at_best() == AtBest { factor: :unlimited, limited_by: [] }
+}
+
+test "false evidence for the best factor is refused" {
+  sim.allow_panics(4)
+  rated = rate(rated_cables)
+  best = rated.best()
+  expect not rated.refuses_best(best)
+  expect rated.refuses_best(Best { ..best, forces: rated.relations.base })
+  expect rated.refuses_best(Best { ..best, weights: numbers([1, 1, 0, 0, 0, 0, 0, 0, 0]) })
+
+  unloaded = Forces { numerators: numbers([0; 9]), denominator: one }
+  expect rated.refuses_best(Best { ..best, forces: unloaded })
+
+  // These forces are among the best, but would name a twin that needn't be at its capacity.
+  twins = rate("cable twin A C\n{hanger}\ncapacity right 5\ncapacity twin 2\ncapacity left 4")
+  forces = Forces {
+    numerators: numbers([2, 3, 5, -15, 20, 15, 20]),
+    denominator: Integer.from_int(5),
+  }
+
+  expect twins.case.check_held_by(forces)
+  expect twins.refuses_best(Best { ..twins.best(), forces })
+}
+
 test "the search's evidence is never refused" (seed: u32) {
   for variant in 0..20 {
     rated = try_rate(random_rated_model(u64(Int(seed) * 20 + variant))) else continue
-    _ = rated.sure()
+    _ = (rated.sure(), rated.at_best())
   }
 }
