@@ -1,5 +1,7 @@
 // Solves a structure, whole or with one member removed. Its claims are the program's promises.
 import ./equations { AnyForces }
+import ./limits { Limit }
+import ./margins { Margins, find_margins }
 import ./outcome { Outcome, Verdict, confirm }
 import ./search { find_evidence, find_obstacle }
 import ./statics { Case }
@@ -79,6 +81,19 @@ pub fn Analysis.solve(self, removed: Size?) -> Outcome {
   case = @case(removed)
   proof @structure.moves_as_its_case_does(case, removed)
   confirm(case, find_evidence(tableau))
+}
+
+// A case has margins unless it falls.
+pub data Rating { removed: Size?, verdict: Verdict, margins: Margins? }
+
+pub fn Analysis.rate(self, removed: Size?, limits: [Limit]) -> Rating {
+  outcome = @solve(removed)
+  margins = match outcome {
+    :falls(_) => none
+    :balances(solution) => some(find_margins(@case(removed), solution.relations, limits))
+  }
+
+  Rating { removed, verdict: outcome.verdict(), margins }
 }
 
 fn Analysis.case(self, removed: Size?) -> Case {

@@ -1,6 +1,8 @@
+import ./limits { limits_of }
+import ./margins { Strength }
 import ./model_file
 import ./outcome { Verdict }
-import ./samples { hanger, random_model, three_cables }
+import ./samples { hanger, random_model, random_rated_model, three_cables }
 
 fn analysis_of(model: Str) -> Analysis { Analysis(model_file.parse(model)) }
 
@@ -35,4 +37,36 @@ test "removing a member is the same as never having had it" (seed: u32) {
       }
     }
   }
+}
+
+test "no margin relies on the member that's out" (seed: u32) {
+  for variant in 0..5 {
+    analysis = analysis_of(random_rated_model(u64(Int(seed) * 5 + variant)))
+    for member, element in analysis.structure.elements {
+      if not element.is_cable() { continue }
+      var smaller = analysis.structure
+      _ = smaller.elements.remove(member)
+      var expected = Analysis(smaller).rate(none, limits_of(smaller)).margins
+      if edit expected is some(margins) {
+        for edit limiting in margins.best.limited_by {
+          if limiting >= member { limiting += 1 }
+        }
+      }
+
+      expect analysis.rate(member, limits_of(analysis.structure)).margins == expected
+    }
+  }
+}
+
+test "a force that equals its capacity is within it" {
+  // The middle cable carries from 0 to 8, and the left one from 5 to 0.
+  (middle, left, strength) = each(
+    ("8", "5", Strength.within),
+    ("7.99999999999999999999", "5", Strength.depends),
+    ("1.6", "4", Strength.depends),
+    ("1.59999999999999999999", "4", Strength.overloaded),
+  )
+
+  analysis = analysis_of("{three_cables}\ncapacity middle {middle}\ncapacity left {left}")
+  expect analysis.rate(none, limits_of(analysis.structure)).margins?.strength() == strength
 }

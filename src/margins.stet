@@ -5,7 +5,7 @@ import big { Integer }
 import ./fraction { Fraction }
 import ./integers { is_negative, is_positive, one }
 import ./limits { Limit, highest_usage }
-import ./margin_search { Best, Weights, Worst }
+import ./margin_search { Best, Weights, Worst, find_best, find_worst }
 import ./relations { Relations }
 import ./statics { Case, Forces }
 import ./vectors { Sparse, indexes_where }
@@ -14,13 +14,37 @@ pub type Factor = up_to(Fraction) | unlimited
 
 pub data AtBest { factor: Factor, limited_by: List<Size> }
 
+// `sure` is none if locked-in stress could pass a limit at any load.
+pub data Margins { sure: Factor?, best: AtBest }
+
+pub type Strength = within | depends | overloaded
+
+pub fn Margins.strength(self) -> Strength {
+  if @sure is some(sure) and sure.is_at_least_one() { return :within }
+  if @best.factor.is_at_least_one() { :depends } else { :overloaded }
+}
+
+fn Factor.is_at_least_one(self) -> Bool {
+  match self {
+    :up_to(largest) => Fraction(one, one).is_at_most(largest)
+    :unlimited => true
+  }
+}
+
+pub fn find_margins(case: Case, relations: Relations, limits: [Limit]) -> Margins {
+  Margins {
+    sure: confirm_sure(case, relations, limits, find_worst(case, relations, limits)),
+    best: confirm_best(case, relations, limits, find_best(case, relations, limits)),
+  }
+}
+
 // The factor that takes forces with this usage to their limit.
 fn factor_for(usage: Fraction) -> Factor {
   if usage.is_zero() { :unlimited } else { :up_to(Fraction(usage.denominator, usage.numerator)) }
 }
 
 // The largest factor at which all forces that hold the case are within the limits, if there's any.
-pub fn confirm_sure(case: Case, relations: Relations, limits: [Limit], worst: Worst) -> Factor? {
+fn confirm_sure(case: Case, relations: Relations, limits: [Limit], worst: Worst) -> Factor? {
   match worst {
     :runaway(stress) => {
       confirm_runaway(case, limits, stress)
@@ -72,7 +96,7 @@ fn confirm_ceiling(case: Case, relations: Relations, limit: Limit, weights: Weig
 }
 
 // The largest factor at which some forces that hold the case are within the limits.
-pub fn confirm_best(case: Case, relations: Relations, limits: [Limit], best: Best) -> AtBest {
+fn confirm_best(case: Case, relations: Relations, limits: [Limit], best: Best) -> AtBest {
   Best { forces, weights } = best
   if not case.check_held_by(forces) { panic("the best forces hold the case") }
   usage = highest_usage(limits, forces)

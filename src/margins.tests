@@ -1,7 +1,7 @@
 import sim
 import tasks
 import ./limits { limits_of }
-import ./margin_search { Peak, find_best, find_worst }
+import ./margin_search { Peak }
 import ./model_file
 import ./outcome
 import ./samples { hanger, number, numbers, random_rated_model, three_cables }
