@@ -1,4 +1,4 @@
-// struts [--summary] [FILE]
+// struts [--summary | --strength] [FILE]
 import cli
 import io
 import system
@@ -17,11 +17,16 @@ import ./survey
 //   capacity MEMBER PULL [PUSH]
 // Numbers look like 3, -2.5 or 7/3, and # begins a comment.
 //
-// Exits with 0 if the whole structure stands, and with 1 if it falls or can move.
+// A capacity is the greatest force that a member may carry. A bar needs PULL and PUSH, and a cable
+// takes only PULL. --strength needs at least one, and can't go with --summary.
+//
+// Exits with 0 if the whole structure stands, and with 1 if it falls or can move. With --strength,
+// it only exits with 0 if the whole structure both STANDS and is WITHIN its capacities.
 data Options {
   file: cli.FileOrDash?,  // the model
   summary: Bool,          // print only the verdicts
-}
+  strength: Bool,         // print only the margins on the capacities, with each cable out
+} where not (summary and strength), "--strength can't be used with --summary"
 
 Options is cli.Cli { file as "FILE", summary as "-s --summary" }
 
@@ -59,10 +64,24 @@ fn main() -> u8 {
     return io.report(2, "struts: {system.unquoted_line(explain(mistake))}")
   }
 
+  if options.strength {
+    if not structure.elements.any(element => element.has_capacity()) {
+      return io.report(2, "struts: --strength needs a capacity, but the model has none")
+    }
+
+    findings = survey.check_strength(structure)
+    return finish(findings.report, findings.is_sound)
+  }
+
   findings = survey.run(structure, is_summary_only: options.summary)
-  io.with_stdout(print => print(findings.report)) catch e {
+  finish(findings.report, findings.whole is :stands)
+}
+
+// Prints the report, and returns the exit code.
+fn finish(report: Str, has_passed: Bool) -> u8 {
+  io.with_stdout(print => print(report)) catch e {
     return io.report(3, "struts: the report is incomplete: {e}")
   }
 
-  if findings.whole is :stands { 0 } else { 1 }
+  if has_passed { 0 } else { 1 }
 }

@@ -1,13 +1,15 @@
 // Puts outcomes into words and tables.
 import unicode { Align }
-import ./analysis { is_right_outcome }
+import ./analysis { Rating, is_right_outcome }
 import ./fraction { Fraction }
 import ./integers { zero }
+import ./margins { Factor }
 import ./outcome { Force, FreeMotion, Outcome, Solution, Verdict }
 import ./relations { Relations }
-import ./rounding { decimal, decimal_times_root }
+import ./rounding { decimal, decimal_times_root, three_places_down }
 import ./search { Stress }
 import ./structure { Element, Structure, axis_names }
+import ./vectors { indexes_where }
 
 pub const legend = """
   Tension is positive. q is a member's force divided by its length, and R is a support's reaction.
@@ -41,6 +43,44 @@ pub fn summary(structure: Structure, whole: Verdict, removals: [Removal]) -> Tex
   }
 
   "{opening}\nWith one member removed at a time:\n{indented_table(rows, [])}"
+}
+
+pub fn strength(structure: Structure, ratings: [Rating]) -> Text {
+  headings: List<Text> = ["case", "verdict", "strength", "sure", "at best", "limited by"]
+  rows = [headings] + ratings.map(rating => strength_row(structure, rating))
+  text = "== Strength ==\n\n{indented_table(rows, [])}"
+  unchecked = indexes_where(
+    structure.elements,
+    element => element is :member(_) and not element.has_capacity(),
+  )
+  if unchecked.is_empty() {
+    text
+  } else {
+    "{text}\nNot checked: {list_names(structure, unchecked)}\n"
+  }
+}
+
+fn strength_row(structure: Structure, rating: Rating) -> List<Text> {
+  case: Text = if rating.removed is some(cable) {
+    "without {name_of(structure, cable)}"
+  } else {
+    "whole"
+  }
+
+  var row: List<Text> = [case, label(rating.verdict)]
+  margins = rating.margins else return row
+  row.push(margins.strength().name.upper_ascii())
+  row.push(if margins.sure is some(sure) { factor_text(sure) } else { "none" })
+  row.push(factor_text(margins.best.factor))
+  if margins.best.factor is :up_to(_) { row.push(list_names(structure, margins.best.limited_by)) }
+  row
+}
+
+fn factor_text(factor: Factor) -> Text {
+  match factor {
+    :up_to(largest) => three_places_down(largest)
+    :unlimited => "unlimited"
+  }
 }
 
 pub fn case_section(structure: Structure, removed: Size?, outcome: Outcome) -> Text {
@@ -208,6 +248,15 @@ fn describe(structure: Structure, element: Size) -> Text {
 
 fn list_elements(structure: Structure, elements: [Size]) -> Text {
   elements.map(element => describe(structure, element)).join(", ")
+}
+
+fn name_of(structure: Structure, element: Size) -> Text {
+  :member(member) = structure.elements[element] else panic("only members have names")
+  member.name
+}
+
+fn list_names(structure: Structure, members: [Size]) -> Text {
+  members.map(member => name_of(structure, member)).join(", ")
 }
 
 fn indented_table(rows: [List<Text>], alignments: [Align]) -> Text {

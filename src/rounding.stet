@@ -1,6 +1,7 @@
 // Writes numbers as decimals, which are easier to read. Nothing is ever computed from these.
-import big { Nat }
+import big { Integer, Nat }
 import ./fraction { Fraction }
+import ./integers { one }
 
 // The least number that has six digits.
 const six_digits = Nat.from_u64(100_000)
@@ -14,6 +15,19 @@ pub fn decimal_times_root(factor: Fraction, square: Fraction) -> Text {
   require not square.is_negative()
 
   signed_root(factor.is_negative(), factor.mul(factor).mul(square))
+}
+
+// Writes exactly three places, rounded down, so that a margin is never overstated.
+pub fn three_places_down(number: Fraction) -> Text {
+  require not number.is_negative()
+
+  digits = thousandths(number).text().pad_start(4, '0')
+  point = digits.size - 3
+  "{digits[..point]}.{digits[point..]}"
+}
+
+fn thousandths(number: Fraction) -> Integer {
+  number.mul(Fraction(Integer.from_int(1000), one)).floor()
 }
 
 fn signed_root(is_negative: Bool, square: Fraction) -> Text {

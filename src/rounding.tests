@@ -57,3 +57,11 @@ test "a root is the nearest decimal with six digits, or with all its whole digit
   expect squares[0].compare(target) <= 0 and target.compare(squares[2]) < 0
   expect is_rounded == (squares[1] != target)
 }
+
+test "a factor has three places, and is rounded down" {
+  expect three_places_down(number("0.9999")) == "0.999"
+  expect three_places_down(number("1")) == "1.000"
+  expect three_places_down(number("1/1001")) == "0.000"
+  expect three_places_down(number("0.05")) == "0.050"
+  expect three_places_down(number("100000000000000000000/3")) == "33333333333333333333.333"
+}

@@ -144,6 +144,10 @@ pub spec fn Structure.has_case(self, case: Case, removed: Size?) -> Bool {
 
 pub fn Element.is_cable(self) -> Bool { self is :member(member) and member.kind is :cable }
 
+pub fn Element.has_capacity(self) -> Bool {
+  self is :member(member) and member.capacity is not none
+}
+
 // The case in which every member is in place.
 pub fn Structure.whole_case(self) -> Case {
   claim @has_case(result, none)

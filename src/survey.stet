@@ -1,6 +1,7 @@
 // Solves the whole structure, and then the structure without each member, and reports on them all.
 import parallel
-import ./analysis { Analysis, is_right_verdict }
+import ./analysis { Analysis, Rating, is_right_verdict }
+import ./limits { limits_of }
 import ./outcome { Verdict }
 import ./report { Removal }
 import ./structure { Structure }
@@ -46,4 +47,21 @@ pub fn run(structure: Structure, is_summary_only: Bool) -> Survey {
   removals = cases.map(((removal, _)) => removal)
   sections.push(report.summary(structure, whole.verdict(), removals))
   Survey { report: sections.join("\n"), whole: whole.verdict(), removals }
+}
+
+// It's sound if the whole structure both stands and is within its capacities.
+pub data StrengthSurvey { report: Text, is_sound: Bool, ratings: List<Rating> }
+
+// Rates the whole structure, and then the structure without each cable.
+pub fn check_strength(structure: Structure) -> StrengthSurvey {
+  analysis = Analysis(structure)
+  limits = limits_of(structure)
+  cables = indexes_where(structure.elements, element => element.is_cable())
+  ratings = parallel.filled_by(cables.size + 1, i => {
+    analysis.rate(if i == 0 { none } else { cables[i - 1] }, limits)
+  })
+
+  whole = ratings[0]
+  is_sound = whole.verdict is :stands and whole.margins?.strength() is some(:within)
+  StrengthSurvey { report: report.strength(structure, ratings), is_sound, ratings }
 }
