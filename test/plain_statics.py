@@ -17,12 +17,15 @@ class Model:
         self.text = text
         self.rows = [(joint, axis) for joint, position in positions.items() for axis in position]
         self.loads, self.columns, self.squared_lengths = Counter(), {}, {}
+        self.capacities = {}
         for kind, name, *rest in lines:
             if kind == "load":
                 self.loads.update(at_joint(name, vector(rest)))
             elif kind == "support":
                 for axis in rest or positions[name]:
                     self.add(f"support {name} {axis}", {(name, axis): 1}, 1)
+            elif kind == "capacity":
+                self.capacities[name] = list(map(Fraction, rest))
             elif kind != "joint":
                 a, b = rest
                 span = {axis: end - positions[a][axis] for axis, end in positions[b].items()}

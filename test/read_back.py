@@ -3,51 +3,10 @@
 import random
 import sys
 from collections import Counter
-from fractions import Fraction
-from itertools import product
 
-from plain_statics import Model, can_hold
+from plain_statics import can_hold
+from random_models import random_frame, random_model
 from report_check import check_bar_verdict, check_report
-
-
-def random_model(rng):
-    """Joints on a small grid, where they often line up."""
-    axes = "xyz"[: rng.choice([2, 2, 3])]
-    joints = [f"J{i}" for i in range(rng.randint(2, 5))]
-
-    def vector(denominator):
-        return " ".join(str(Fraction(rng.randint(-2, 2), denominator)) for _ in axes)
-
-    positions = {joint: vector(2) for joint in joints}
-    lines = [f"joint {joint} {at}" for joint, at in positions.items()]
-    lines += [f"load {joint} {vector(3)}" for joint in joints if rng.random() < 0.5]
-    for joint in joints:
-        is_pinned = rng.random() < 0.6
-        lines += [f"support {joint} {axis}" for axis in axes if is_pinned or rng.random() < 0.2]
-    for i in range(rng.randint(1, 7)):
-        a, b = rng.sample(joints, 2)
-        if positions[a] != positions[b]:
-            lines.append(f"{rng.choice(['bar', 'cable', 'cable'])} m{i} {a} {b}")
-    rng.shuffle(lines)
-    return Model("\n".join(lines))
-
-
-def random_frame(rng):
-    """Each joint is tied to a few earlier ones, so that large frames don't just fall."""
-    axes = "xyz"[: rng.choice([2, 2, 3])]
-    grid = list(product(["-1.5", "0", "3/2", "+3"], repeat=len(axes)))
-    lines, load_chance = [], rng.choice([0, 0.1, 0.3])
-    for i, position in enumerate(rng.sample(grid, rng.randint(7, 12))):
-        lines.append(f"joint J{i} {' '.join(position)}")
-        if i < len(axes):
-            lines.append(f"support J{i}")
-            continue
-        for other in rng.sample(range(i), min(i, len(axes) + rng.randint(-1, 3))):
-            lines.append(f"{rng.choice(['bar', 'bar', 'cable'])} m{other}-{i} J{other} J{i}")
-        while rng.random() < load_chance:
-            lines.append(f"load J{i} {' '.join(rng.choice(grid))}")
-    rng.shuffle(lines)
-    return Model("\n".join(lines))
 
 
 def check_models(make_model, count, is_small):

@@ -1,0 +1,58 @@
+#!/usr/bin/env python3
+"""Checks the strength table for random models. An optional argument sets the number of models."""
+import random
+import sys
+from collections import Counter
+
+from plain_statics import Model, is_cable
+from plain_strength import plain_margins, read_strength
+from random_models import random_frame, random_model
+
+
+def random_hanger(rng):
+    """A beam hangs from cables that share its load. Most lengths are whole, so margins often tie."""
+    count = rng.randint(1, 4)
+    lines = ["support D0 x"]
+    for i in range(count):
+        lines += [f"joint D{i} {3 * i} 0", f"load D{i} 0 -{rng.randint(0, 2)}"]
+        if i > 0:
+            lines += [f"bar deck{i} D{i - 1} D{i}", f"joint U{i} {3 * i - 1.5} -2"]
+            lines += [f"bar fall{i} D{i - 1} U{i}", f"bar rise{i} U{i} D{i}"]
+        if i > 1 and rng.random() < 0.7:
+            lines.append(f"bar chord{i} U{i - 1} U{i}")
+    for i in range(rng.randint(2, 7)):
+        joint = rng.randrange(count)
+        lines += [f"joint T{i} {3 * (joint + rng.randint(-1, 1))} 4", f"support T{i}"]
+        lines.append(f"cable stay{i} T{i} D{joint}")
+    return Model("\n".join(lines))
+
+
+def with_capacities(model, rng):
+    chance = rng.choice([0.3, 0.8, 1])
+    members = [member for member in model.members() if rng.random() < chance] or model.members()
+    lines = model.text.splitlines()
+    for member in members:
+        forces = rng.choices(["1", "2", "2", "5/2", "5", "10"], k=1 if is_cable(member) else 2)
+        lines.append(f"capacity {member.split()[1]} {' '.join(forces)}")
+    rng.shuffle(lines)
+    return Model("\n".join(lines))
+
+
+count = int(sys.argv[1]) if sys.argv[1:] else 120
+seen = Counter()
+for make_model, share in [(random_model, 1), (random_hanger, 2), (random_frame, 10)]:
+    for seed in range(count // share):
+        rng = random.Random(seed)
+        model = with_capacities(make_model(rng), rng)
+        if not model.members():
+            continue
+        try:
+            for removed, (verdict, *margins) in read_strength(model).items():
+                assert margins == plain_margins(model.without(removed)), removed
+                seen.update([verdict, *(cell for cell in margins[:3] if cell.isalpha())])
+        except Exception:
+            print(f"The table is wrong for this model:\n{model.text}")
+            raise
+
+assert seen.keys() == {"STANDS", "MOVABLE", "FALLS", "WITHIN", "DEPENDS", "OVERLOADED", "none", "unlimited"}
+print(dict(seen))
