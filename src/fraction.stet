@@ -23,6 +23,28 @@ pub spec fn Fraction.equals(self, numerator: Int, denominator: Int) -> Bool {
   @denominator.value() != 0 and @numerator.value() * denominator == numerator * @denominator.value()
 }
 
+// Any rational number, if its denominator is positive. It needn't be in lowest terms.
+pub spec data Ratio { numerator: Int, denominator: Int }
+
+pub spec fn Fraction.value(self) -> Ratio {
+  Ratio { numerator: @numerator.value(), denominator: @denominator.value() }
+}
+
+pub spec fn Ratio.is_positive(self) -> Bool { @numerator > 0 and @denominator > 0 }
+
+pub spec fn Ratio.inverse(self) -> Ratio {
+  Ratio { numerator: @denominator, denominator: @numerator }
+}
+
+pub spec fn Ratio.is_at_most(self, other: Ratio) -> Bool {
+  @numerator * other.denominator <= other.numerator * @denominator
+}
+
+pub proof fn at_most_is_transitive(a: Ratio, b: Ratio, c: Ratio) {
+  require a.denominator > 0, b.denominator > 0, c.denominator > 0
+  claim if a.is_at_most(b) and b.is_at_most(c) { a.is_at_most(c) }
+}
+
 // Reads a number such as 3, -2.5 or 7/3.
 pub fn Fraction.parse(text: Str) -> Fraction? {
   unsigned = text.strip_prefix("-") else text.trim_prefix("+")
@@ -57,7 +79,24 @@ pub fn Fraction.is_positive(self) -> Bool { is_positive(@numerator) }
 pub fn Fraction.is_negative(self) -> Bool { is_negative(@numerator) }
 
 pub fn Fraction.is_at_most(self, other: Fraction) -> Bool {
+  claim result == @value().is_at_most(other.value())
+
   @numerator.mul(other.denominator).compare(other.numerator.mul(@denominator)) <= 0
+}
+
+pub fn Fraction.max(self, other: Fraction) -> Fraction {
+  claim @value().is_at_most(result.value())
+  claim every bound: Ratio {
+    if bound.denominator > 0 {
+      result.value().is_at_most(bound)
+        == (@value().is_at_most(bound) and other.value().is_at_most(bound))
+    }
+  } by {
+    at_most_is_transitive(@value(), other.value(), bound)
+    at_most_is_transitive(other.value(), @value(), bound)
+  }
+
+  if other.is_at_most(self) { self } else { other }
 }
 
 pub fn Fraction.abs(self) -> Fraction { Fraction { ..self, numerator: @numerator.abs() } }
@@ -68,6 +107,13 @@ pub fn Fraction.mul(self, other: Fraction) -> Fraction {
 
 pub fn Fraction.div(self, other: Fraction) -> Fraction {
   Fraction(@numerator.mul(other.denominator), @denominator.mul(other.numerator))
+}
+
+pub fn Fraction.inverse(self) -> Fraction {
+  require @is_positive()
+  claim result.value() == @value().inverse()
+
+  Fraction { numerator: @denominator, denominator: @numerator }
 }
 
 pub fn Fraction.floor(self) -> Integer {

@@ -1,29 +1,95 @@
 // Turns each member's capacity, which is a force, into limits on its q.
 import big { Integer }
-import ./fraction { Fraction }
+import ./equations { AnyForces }
+import ./fraction { Fraction, Ratio, at_most_is_transitive }
 import ./integers { one, zero }
 import ./statics { Forces }
 import ./structure { Structure }
+import ./vectors { entry }
 
 pub table Side | sign: Int {
   pull         | 1
   push         | -1
 }
 
-// The member's q, times its side's sign, may be as much as `q`, which is above zero.
-pub data Limit { member: Size, side: Side, q: Fraction }
+// The member's q, times its side's sign, may be as much as `q`.
+pub data Limit { member: Size, side: Side, q: Fraction } where q.is_positive()
 
 // The share of the limit that the forces use, which is 1 at the limit.
-pub fn Limit.usage(self, forces: Forces) -> Fraction {
-  Fraction(forces.numerators[@member].mul_int(@side.sign), forces.denominator).div(@q)
+pub spec fn Limit.usage_by(self, forces: AnyForces) -> Ratio {
+  Ratio {
+    numerator: @side.sign * entry(forces.numerators, @member) * @q.denominator.value(),
+    denominator: forces.denominator * @q.numerator.value(),
+  }
+}
+
+// Times the factor, the forces pass no limit. They then hold that factor times the loads.
+pub spec fn are_kept(limits: [Limit], forces: AnyForces, factor: Ratio) -> Bool {
+  every limit in limits { limit.usage_by(forces).is_at_most(factor.inverse()) }
+}
+
+pub spec fn Limit.is_reached(self, forces: AnyForces, factor: Ratio) -> Bool {
+  factor.inverse().is_at_most(@usage_by(forces))
+}
+
+pub spec fn is_at_a_limit(limits: [Limit], forces: AnyForces, factor: Ratio, member: Int) -> Bool {
+  any limit in limits { limit.member == member and limit.is_reached(forces, factor) }
+}
+
+pub fn Limit.check_reached(self, forces: Forces, factor: Fraction) -> Bool {
+  require factor.is_positive()
+  proved require forces.denominator.value() > 0
+  claim result == @is_reached(forces.value(), factor.value())
+
+  usage = @usage(forces)
+  proof at_most_is_transitive(factor.value().inverse(), usage.value(), @usage_by(forces.value()))
+  proof at_most_is_transitive(factor.value().inverse(), @usage_by(forces.value()), usage.value())
+  factor.inverse().is_at_most(usage)
+}
+
+fn Limit.usage(self, forces: Forces) -> Fraction {
+  proved require forces.denominator.value() > 0
+  claim result.value().is_at_most(@usage_by(forces.value()))
+  claim @usage_by(forces.value()).is_at_most(result.value())
+
+  Fraction(
+    forces.numerators[@member].mul_int(@side.sign).mul(@q.denominator),
+    forces.denominator.mul(@q.numerator),
+  )
 }
 
 // This is 0 if the forces load no member toward a limit.
 pub fn highest_usage(limits: [Limit], forces: Forces) -> Fraction {
+  proved require forces.denominator.value() > 0
+  claim result.numerator.value() >= 0
+  claim every factor: Ratio {
+    if factor.is_positive() {
+      are_kept(limits, forces.value(), factor) == result.value().is_at_most(factor.inverse())
+    }
+  }
+
   var highest = Fraction(zero, one)
-  for limit in limits {
+  for done, limit in limits {
+    invariant highest.numerator.value() >= 0
+    invariant every factor: Ratio {
+      if factor.is_positive() {
+        are_kept(limits[..done], forces.value(), factor)
+          == highest.value().is_at_most(factor.inverse())
+      }
+    }
+
     usage = limit.usage(forces)
-    if not usage.is_at_most(highest) { highest = usage }
+    prove every factor: Ratio {
+      if factor.is_positive() {
+        limit.usage_by(forces.value()).is_at_most(factor.inverse())
+          == usage.value().is_at_most(factor.inverse())
+      }
+    } by {
+      at_most_is_transitive(usage.value(), limit.usage_by(forces.value()), factor.inverse())
+      at_most_is_transitive(limit.usage_by(forces.value()), usage.value(), factor.inverse())
+    }
+
+    highest = highest.max(usage)
   }
 
   highest

@@ -82,7 +82,8 @@ pub fn find_best(case: Case, relations: Relations, limits: [Limit]) -> Best {
   region.keep_level(load)
   var point = copy region.point
   loop {
-    reached = indexes_where(constraints[..limits.size], each => each.dot(point).is_zero())
+    spares = constraints[..limits.size].map(constraint => constraint.dot(point))
+    reached = indexes_where(spares, spare => spare.is_zero())
     room = Sparse(List.filled_by(size, j => sum(reached.map(i => constraints[i].entries[j]))))
     :top(multipliers) = region.maximize(room) else panic("a member is bounded on both sides")
     if room.dot(region.point).is_zero() {

@@ -1,11 +1,14 @@
+import big { Integer }
 import sim
 import tasks
+import ./integers { one }
 import ./limits { limits_of }
-import ./margin_search { Peak }
+import ./margin_search { Best, Peak, Worst }
 import ./model_file
 import ./outcome
 import ./samples { hanger, number, numbers, random_rated_model, three_cables }
 import ./search { find_evidence }
+import ./statics { Forces }
 import ./tableau { Tableau }
 
 type Rated { case: Case, relations: Relations, limits: List<Limit> }

@@ -1,12 +1,13 @@
 // The report gives the forces as relations: a base, plus each locked-in stress times the force in
 // that stress's redundant element. This checks them, and proves what they say.
+import big { Integer }
 import ./equations { AnyForces }
-import ./fraction { Fraction }
+import ./fraction { Fraction, Ratio }
 import ./held_case { HeldCase, agree_on }
 import ./integers { is_positive }
 import ./search { Stress }
 import ./statics { Case, Forces, Motion, differ_at }
-import ./vectors { entry, values, weighted_sum }
+import ./vectors { Sparse, dot, entry, values, weighted_sum }
 
 pub data Relations {
   // It's just one of the ways to hold the case, so it mustn't be shown as the value of an
@@ -140,6 +141,40 @@ pub fn Relations.unstressed_force(self, case: Case, element: Size) -> Fraction {
   force
 }
 
+// All forces that hold the case have this weighted sum.
+pub spec fn is_fixed_sum(case: Case, weights: [Int], sum: Ratio) -> Bool {
+  sum.denominator > 0 and every forces: AnyForces {
+    if case.is_held_by(forces) { has_sum(weights, forces, sum) }
+  }
+}
+
+pub spec fn has_sum(weights: [Int], forces: AnyForces, sum: Ratio) -> Bool {
+  dot(weights, forces.numerators) * sum.denominator == sum.numerator * forces.denominator
+}
+
+// Returns a weighted sum of the forces. Panics if some stress changes it.
+pub fn Relations.confirm_fixed_sum(self, case: Case, weights: List<Integer>) -> Fraction {
+  require weights.size == case.roles.size
+  proved require @is_true_of(case)
+  claim is_fixed_sum(case, values(weights), result.value())
+
+  sparse = Sparse(weights)
+  if not @stresses.all(stress => sparse.dot(stress.forces.numerators).is_zero()) {
+    panic("no locked-in stress changes a fixed sum")
+  }
+
+  sum = Fraction(sparse.dot(@base.numerators), @base.denominator)
+  prove every forces: AnyForces {
+    if case.is_held_by(forces) { has_sum(values(weights), forces, sum.value()) }
+  } by {
+    stresses_keep_sum(@base.value(), @stresses, forces, values(weights), sum.value())
+    prove @balance_for(case, forces) and @are_met_by(case, forces)
+    same_forces_have_same_sum(@evaluate(forces), forces, values(weights), sum.value())
+  }
+
+  sum
+}
+
 fn Relations.check_solved_form(self) -> Bool {
   claim result == is_in_solved_form(@base.value(), @stresses)
 
@@ -254,4 +289,38 @@ proof fn same_fraction(force: Fraction, element: Int, a: AnyForces, b: AnyForces
   require force.equals(entry(a.numerators, element), a.denominator)
   require a.denominator > 0, not differ_at(element, a, b)
   claim force.equals(entry(b.numerators, element), b.denominator)
+}
+
+proof fn stresses_keep_sum(
+  base: AnyForces,
+  stresses: [Stress],
+  chosen: AnyForces,
+  weights: [Int],
+  sum: Ratio,
+) {
+  require has_sum(weights, base, sum)
+  require every stress in stresses { dot(weights, values(stress.forces.numerators)) == 0 }
+  claim has_sum(weights, superpose(base, stresses, chosen), sum)
+
+  if stresses.last() is some(last) {
+    earlier = stresses[..stresses.size - 1]
+    before = superpose(base, earlier, chosen)
+    stresses_keep_sum(base, earlier, chosen, weights, sum)
+    vectors.dot_is_linear(
+      weights,
+      chosen.denominator * last.forces.denominator.value(),
+      before.numerators,
+      entry(chosen.numerators, last.redundant) * before.denominator,
+      values(last.forces.numerators),
+    )
+  }
+}
+
+proof fn same_forces_have_same_sum(a: AnyForces, b: AnyForces, weights: [Int], sum: Ratio) {
+  require a.denominator > 0, has_sum(weights, a, sum)
+  require every k in 0..weights.size { not differ_at(k, a, b) }
+  claim has_sum(weights, b, sum)
+
+  vectors.dot_is_linear(weights, b.denominator, a.numerators, -a.denominator, b.numerators)
+  prove dot(weights, weighted_sum(b.denominator, a.numerators, -a.denominator, b.numerators)) == 0
 }

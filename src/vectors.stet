@@ -42,6 +42,17 @@ pub proof fn sum_of_one_term(count: Int, only: Int, term: fn(Int) -> Int) {
   claim range_list(0, count).sum(term) == if 0 <= only < count { term(only) } else { 0 }
 }
 
+pub proof fn term_is_at_most_dot(a: [Int], b: [Int], index: Int) {
+  require 0 <= index < a.size
+  require every i in 0..a.size { i == index or entry(a, i) * entry(b, i) >= 0 }
+  claim entry(a, index) * entry(b, index) <= dot(a, b)
+
+  terms = range_list(0, a.size).map(i => entry(a, i) * entry(b, i))
+  prove every each in terms.without(index) { each >= 0 }
+  prove terms.without(index).sum() >= 0
+  prove terms.sum() >= terms[index]
+}
+
 pub fn indexes_where<T>(items: [T], is_wanted: fn(T) -> Bool) -> List<Size> {
   claim result
     == range_list(0, items.size).filter(i => items.get(i) is some(item) and is_wanted(item))
