@@ -1,7 +1,8 @@
 // Solves a structure, whole or with one member removed. Its claims are the program's promises.
 import ./equations { AnyForces }
-import ./limits { Limit }
-import ./margins { Margins, find_margins }
+import ./fraction { Ratio }
+import ./limits { Limit, are_kept, are_safe_for, kept_limits_overload_nothing, overloads_nothing }
+import ./margins { Margins, as_loaded, find_margins, is_right_strength }
 import ./outcome { Outcome, Verdict, confirm }
 import ./search { find_evidence, find_obstacle }
 import ./statics { Case }
@@ -86,7 +87,84 @@ pub fn Analysis.solve(self, removed: Size?) -> Outcome {
 // A case has margins unless it falls.
 pub data Rating { removed: Size?, verdict: Verdict, margins: Margins? }
 
+pub spec fn is_right_rating(structure: Structure, limits: [Limit], rating: Rating) -> Bool {
+  is_right_verdict(structure, rating.removed, rating.verdict)
+    and (rating.margins is none) == (rating.verdict is :falls)
+    and if rating.margins is some(margins) {
+      any case: Case {
+        is_held_alike(structure, rating.removed, case)
+          and margins.is_true_of(case, limits)
+          and is_right_strength(case, limits, margins.strength())
+      }
+    }
+}
+
+// The forces that hold the case are just those with no cable pushing, and nothing in the removed
+// one.
+spec fn is_held_alike(structure: Structure, removed: Size?, case: Case) -> Bool {
+  case.roles.size == structure.elements.size and every forces: AnyForces {
+    case.is_held_by(forces) == structure.is_held_without(removed, forces)
+  }
+}
+
+// The whole structure stands, and all forces that hold it are within every limit.
+pub spec fn is_sound(structure: Structure, limits: [Limit]) -> Bool {
+  is_right_verdict(structure, none, :stands) and every forces: AnyForces {
+    if structure.is_held_by(forces) { are_kept(limits, forces, as_loaded()) }
+  }
+}
+
+// At any factor up to the sure one, no forces that hold the case overload a member. At any up to
+// the best one, some don't.
+pub spec fn Rating.is_safe_for(self, structure: Structure) -> Bool {
+  every factor: Ratio {
+    if @margins is some(margins) and factor.is_positive() {
+      is_sure = margins.sure is some(sure) and sure.allows(factor)
+      (if is_sure { is_never_overloaded(structure, @removed, factor) })
+        and if margins.best.factor.allows(factor) {
+          can_avoid_overload(structure, @removed, factor)
+        }
+    }
+  }
+}
+
+pub spec fn is_never_overloaded(structure: Structure, removed: Size?, factor: Ratio) -> Bool {
+  every forces: AnyForces {
+    if structure.is_held_without(removed, forces) { overloads_nothing(structure, forces, factor) }
+  }
+}
+
+spec fn can_avoid_overload(structure: Structure, removed: Size?, factor: Ratio) -> Bool {
+  any forces: AnyForces {
+    structure.is_held_without(removed, forces) and overloads_nothing(structure, forces, factor)
+  }
+}
+
+pub fn Rating.is_sound(self) -> Bool {
+  @verdict is :stands and @margins?.strength() is some(:within)
+}
+
 pub fn Analysis.rate(self, removed: Size?, limits: [Limit]) -> Rating {
+  proved require are_safe_for(limits, @structure)
+  claim result.removed == removed and is_right_rating(@structure, limits, result)
+  claim if removed is none { result.is_sound() == is_sound(@structure, limits) }
+
+  // No margin is overstated, whatever the limits' rounding did.
+  claim result.is_safe_for(@structure)
+  claim if result.margins is some(margins) and margins.strength() is :within {
+    is_never_overloaded(@structure, removed, as_loaded())
+  }
+
+  prove every factor: Ratio {
+    every forces: AnyForces {
+      if factor.is_positive() and forces.denominator > 0 and are_kept(limits, forces, factor) {
+        overloads_nothing(@structure, forces, factor)
+      }
+    }
+  } by {
+    kept_limits_overload_nothing(@structure, limits, forces, factor)
+  }
+
   outcome = @solve(removed)
   margins = match outcome {
     :falls(_) => none

@@ -36,6 +36,12 @@ pub spec fn Ratio.inverse(self) -> Ratio {
   Ratio { numerator: @denominator, denominator: @numerator }
 }
 
+pub spec fn Ratio.times(self, other: Ratio) -> Ratio {
+  Ratio { numerator: @numerator * other.numerator, denominator: @denominator * other.denominator }
+}
+
+pub spec fn Ratio.squared(self) -> Ratio { @times(self) }
+
 pub spec fn Ratio.is_at_most(self, other: Ratio) -> Bool {
   @numerator * other.denominator <= other.numerator * @denominator
 }

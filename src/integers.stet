@@ -16,6 +16,8 @@ pub fn is_negative(number: Integer) -> Bool {
   number.compare(Integer.from_int(0)) < 0
 }
 
+pub fn squared(number: Integer) -> Integer { number.mul(number) }
+
 pub fn sum(numbers: [Integer]) -> Integer {
   var total = zero
   for number in numbers { total = total.add(number) }

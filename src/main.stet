@@ -2,7 +2,8 @@
 import cli
 import io
 import system
-import ./analysis { is_right_verdict }
+import ./analysis { is_right_verdict, is_sound }
+import ./limits { limits_of }
 import ./model_file { Mistake }
 import ./survey
 
@@ -39,18 +40,48 @@ fn explain(mistake: Mistake) -> Text {
 
 fn main() -> u8 {
   // Unless the report is lost, it exits with 0 if the model stands, and with 1 if it doesn't.
+  claim every cli.read<Options> returned asked {
+    every model_file.parse(_) returned structure {
+      asked.strength
+        or result == 3
+        or result == if is_right_verdict(structure, none, :stands) { 0 } else { 1 }
+    }
+  }
+
+  // With --strength, it also has to be within its limits, and it's refused if it has none.
+  claim every cli.read<Options> returned asked {
+    every model_file.parse(_) returned structure {
+      if asked.strength and structure.has_capacity() {
+        result == 3 or result == if is_sound(structure, limits_of(structure)) { 0 } else { 1 }
+      } else if asked.strength {
+        result == 2
+      }
+    }
+  }
+
+  // However it's run, it only exits with 0 if the model stands.
   claim every model_file.parse(_) returned structure {
-    result == 3 or result == if is_right_verdict(structure, none, :stands) { 0 } else { 1 }
+    result != 0 or is_right_verdict(structure, none, :stands)
   }
 
   // 0 and 1 always mean that a model was solved and its whole report printed. For --help, cli.read
   // ends the program itself, so main doesn't return.
   claim if result <= 1 {
-    any survey.run(_, _) returned findings { io.printed() == findings.report }
+    any cli.read<Options> returned asked {
+      if asked.strength {
+        any survey.check_strength(_) returned findings { io.printed() == findings.report }
+      } else {
+        any survey.run(_, _) returned findings { io.printed() == findings.report }
+      }
+    }
   }
 
   // The model that's solved is the one that was read.
   claim before survey.run(solved, _) {
+    last model_file.parse returned parsed and identical(parsed, solved)
+  }
+
+  claim before survey.check_strength(solved) {
     last model_file.parse returned parsed and identical(parsed, solved)
   }
 
@@ -65,7 +96,7 @@ fn main() -> u8 {
   }
 
   if options.strength {
-    if not structure.elements.any(element => element.has_capacity()) {
+    if not structure.has_capacity() {
       return io.report(2, "struts: --strength needs a capacity, but the model has none")
     }
 

@@ -1,7 +1,8 @@
 // A pin-jointed structure, in a plane or in space.
 import big { Integer }
 import ./equations { AnyForces, Equations }
-import ./fraction { Fraction }
+import ./fraction { Fraction, Ratio }
+import ./integers { squared }
 import ./statics { AnyMotion, Case, Role }
 import ./vectors { Sparse, entry, values }
 
@@ -148,6 +149,8 @@ pub fn Element.has_capacity(self) -> Bool {
   self is :member(member) and member.capacity is not none
 }
 
+pub fn Structure.has_capacity(self) -> Bool { @elements.any(element => element.has_capacity()) }
+
 // The case in which every member is in place.
 pub fn Structure.whole_case(self) -> Case {
   claim @has_case(result, none)
@@ -188,10 +191,29 @@ fn Structure.coefficient(self, element: Size, joint: Size, axis: Size) -> Intege
   }
 }
 
+pub spec fn Structure.true_squared_length(self, member: Member) -> Ratio {
+  Ratio {
+    numerator: range_list(0, @dimensions).sum(axis => @squared_span(member, axis)),
+    denominator: @denominator.value() * @denominator.value(),
+  }
+}
+
+spec fn Structure.squared_span(self, member: Member, axis: Int) -> Int {
+  @offset(member.from, member.to, axis) * @offset(member.from, member.to, axis)
+}
+
 pub fn Structure.squared_length(self, member: Member) -> Fraction {
+  claim @true_squared_length(member).denominator > 0
+  claim @true_squared_length(member).is_at_most(result.value())
+
   var total = Integer.from_int(0)
-  for axis in 0..@dimensions { total = total.add(@span(member, axis).pow(2)) }
-  Fraction(total, @denominator.pow(2))
+  for axis in 0..@dimensions {
+    invariant total.value() == range_list(0, axis).sum(done => @squared_span(member, done))
+
+    total = total.add(squared(@span(member, axis)))
+  }
+
+  Fraction(total, squared(@denominator))
 }
 
 fn Structure.span(self, member: Member, axis: Size) -> Integer {

@@ -1,10 +1,10 @@
 // Solves the whole structure, and then the structure without each member, and reports on them all.
 import parallel
-import ./analysis { Analysis, Rating, is_right_verdict }
+import ./analysis { Analysis, Rating, is_right_rating, is_right_verdict, is_sound }
 import ./limits { limits_of }
 import ./outcome { Verdict }
 import ./report { Removal }
-import ./structure { Structure }
+import ./structure { Member, Structure }
 import ./vectors { indexes_where }
 
 pub data Survey { report: Text, whole: Verdict, removals: List<Removal> }
@@ -49,19 +49,39 @@ pub fn run(structure: Structure, is_summary_only: Bool) -> Survey {
   Survey { report: sections.join("\n"), whole: whole.verdict(), removals }
 }
 
+spec fn cables_of(structure: Structure) -> [Int] {
+  range_list(0, structure.elements.size)
+    .filter(k => structure.elements.get(k) is some(:member(Member { kind: :cable, .. })))
+}
+
 // It's sound if the whole structure both stands and is within its capacities.
 pub data StrengthSurvey { report: Text, is_sound: Bool, ratings: List<Rating> }
 
 // Rates the whole structure, and then the structure without each cable.
 pub fn check_strength(structure: Structure) -> StrengthSurvey {
+  claim result.is_sound == is_sound(structure, limits_of(structure))
+
+  // The whole structure comes first, and then each cable once, with the rating for its own case.
+  claim result.ratings.size == cables_of(structure).size + 1 and result.ratings[0].removed is none
+  claim every i, cable in cables_of(structure) { result.ratings[i + 1].removed == cable }
+  claim every rating in result.ratings {
+    is_right_rating(structure, limits_of(structure), rating) and rating.is_safe_for(structure)
+  }
+
+  // Those are the ratings that the table is written from.
+  claim result.report == report.strength(structure, result.ratings)
+
   analysis = Analysis(structure)
   limits = limits_of(structure)
   cables = indexes_where(structure.elements, element => element.is_cable())
+  prove cables == cables_of(structure)
   ratings = parallel.filled_by(cables.size + 1, i => {
     analysis.rate(if i == 0 { none } else { cables[i - 1] }, limits)
   })
 
-  whole = ratings[0]
-  is_sound = whole.verdict is :stands and whole.margins?.strength() is some(:within)
-  StrengthSurvey { report: report.strength(structure, ratings), is_sound, ratings }
+  StrengthSurvey {
+    report: report.strength(structure, ratings),
+    is_sound: ratings[0].is_sound(),
+    ratings,
+  }
 }
