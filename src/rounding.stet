@@ -1,7 +1,6 @@
 // Writes numbers as decimals, which are easier to read. Nothing is ever computed from these.
 import big { Integer, Nat }
-import ./fraction { Fraction }
-import ./integers { one }
+import ./fraction { Fraction, Ratio }
 
 // The least number that has six digits.
 const six_digits = Nat.from_u64(100_000)
@@ -27,7 +26,12 @@ pub fn three_places_down(number: Fraction) -> Text {
 }
 
 fn thousandths(number: Fraction) -> Integer {
-  number.mul(Fraction(Integer.from_int(1000), one)).floor()
+  // It's never too much, and it's short by less than a thousandth.
+  claim Ratio { numerator: result.value(), denominator: 1000 }.is_at_most(number.value())
+  claim not Ratio { numerator: result.value() + 1, denominator: 1000 }.is_at_most(number.value())
+
+  division = number.numerator.mul_int(1000).div_rem_floor(number.denominator)
+  (division else panic("a denominator is never zero")).quotient
 }
 
 fn signed_root(is_negative: Bool, square: Fraction) -> Text {
