@@ -25,7 +25,6 @@ pub fn confirm_best(case: Case, relations: Relations, limits: [Limit], best: Bes
 
   spec forces = best.forces.value()
   spec weights = values(best.weights)
-  prove are_kept(limits, forces, largest.value())
   prove every factor: Ratio {
     every other: AnyForces {
       if factor.is_positive() and case.is_held_by(other) and are_kept(limits, other, factor) {
@@ -148,7 +147,6 @@ proof fn nothing_is_better(
     element_adds_no_more(case, limits, weights, best, largest, other, factor, k)
   }
 
-  prove dot(weights, difference) >= 0
   sum_of_excess(weights, sum, best, largest, other, factor)
 }
 
@@ -171,8 +169,6 @@ proof fn element_adds_no_more(
       is some(limit) {
     excess_at_limit(limit, best, largest, other, factor)
   } else if entry(weights, element) < 0 {
-    prove entry(other.numerators, element) >= 0
-    prove factor.numerator * largest.denominator * best.denominator > 0
     prove entry(excess(best, largest, other, factor), element) <= 0
   }
 }
@@ -197,6 +193,8 @@ proof fn excess_at_limit(
   over_b = used_b.numerator * b_factor.numerator - b_factor.denominator * used_b.denominator
   more = limit.side.sign * entry(excess(a, a_factor, b, b_factor), limit.member)
   (scale_a, scale_b) = (a_factor.denominator * a.denominator, b_factor.denominator * b.denominator)
+
+  // The excess is how far `a` is over the limit, less how far `b` is.
   prove more * limit.q.denominator.value() == over_a * scale_b - over_b * scale_a
   sign_of_difference(more, limit.q.denominator.value(), over_a, scale_b, over_b, scale_a)
 }
@@ -230,7 +228,6 @@ proof fn sum_of_excess(
 
   gap = a_factor.numerator * b_factor.denominator - b_factor.numerator * a_factor.denominator
   scale = sum.numerator * a.denominator * b.denominator
-  prove scale > 0
   prove dot(weights, excess(a, a_factor, b, b_factor)) * sum.denominator == scale * gap
 }
 

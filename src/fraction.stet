@@ -97,9 +97,6 @@ pub fn Fraction.max(self, other: Fraction) -> Fraction {
       result.value().is_at_most(bound)
         == (@value().is_at_most(bound) and other.value().is_at_most(bound))
     }
-  } by {
-    at_most_is_transitive(@value(), other.value(), bound)
-    at_most_is_transitive(other.value(), @value(), bound)
   }
 
   if other.is_at_most(self) { self } else { other }

@@ -42,10 +42,7 @@ pub fn Limit.check_reached(self, forces: Forces, factor: Fraction) -> Bool {
   proved require forces.denominator.value() > 0
   claim result == @is_reached(forces.value(), factor.value())
 
-  usage = @usage(forces)
-  proof at_most_is_transitive(factor.value().inverse(), usage.value(), @usage_by(forces.value()))
-  proof at_most_is_transitive(factor.value().inverse(), @usage_by(forces.value()), usage.value())
-  factor.inverse().is_at_most(usage)
+  factor.inverse().is_at_most(@usage(forces))
 }
 
 fn Limit.usage(self, forces: Forces) -> Fraction {
@@ -157,11 +154,7 @@ pub fn limits_of(structure: Structure) -> List<Limit> {
   claim are_safe_for(result, structure)
 
   var limits = List<Limit>()
-  for index in 0..structure.elements.size {
-    invariant every done in 0..index { is_covered(limits, structure, done) }
-
-    limits += limits_on(structure, index)
-  }
+  for index in 0..structure.elements.size { limits += limits_on(structure, index) }
 
   limits
 }
@@ -274,11 +267,6 @@ proof fn less_is_safe(q: Ratio, limit: Ratio, squared_length: Ratio, force: Rati
   if squared_length.numerator > 0 {
     prove q.squared().is_at_most(limit.squared())
     prove q.squared().times(squared_length).is_at_most(limit.squared().times(squared_length))
-    at_most_is_transitive(
-      q.squared().times(squared_length),
-      limit.squared().times(squared_length),
-      force.squared(),
-    )
   }
 }
 
@@ -288,6 +276,4 @@ proof fn shorter_is_safe(q: Ratio, shorter: Ratio, longer: Ratio, force: Ratio) 
   claim is_safe(q, shorter, force)
 
   prove q.squared().times(shorter).is_at_most(q.squared().times(longer))
-
-  at_most_is_transitive(q.squared().times(shorter), q.squared().times(longer), force.squared())
 }

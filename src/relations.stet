@@ -168,7 +168,6 @@ pub fn Relations.confirm_fixed_sum(self, case: Case, weights: List<Integer>) -> 
     if case.is_held_by(forces) { has_sum(values(weights), forces, sum.value()) }
   } by {
     stresses_keep_sum(@base.value(), @stresses, forces, values(weights), sum.value())
-    prove @balance_for(case, forces) and @are_met_by(case, forces)
     same_forces_have_same_sum(@evaluate(forces), forces, values(weights), sum.value())
   }
 

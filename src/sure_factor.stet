@@ -43,14 +43,6 @@ fn confirm_peak(case: Case, relations: Relations, limits: [Limit], peak: Peak) -
     if factor.is_positive() and usage.value().is_at_most(factor.inverse()) {
       is_always_within(case, limits, factor)
     }
-  } by {
-    prove every limit in limits {
-      every forces: AnyForces {
-        if case.is_held_by(forces) { limit.usage_by(forces).is_at_most(factor.inverse()) }
-      }
-    } by {
-      at_most_is_transitive(limit.usage_by(forces), usage.value(), factor.inverse())
-    }
   }
 
   factor_for(usage)
@@ -187,7 +179,6 @@ proof fn stays_under_ceiling(limit: Limit, weights: [Int], sum: Ratio, forces: A
 
   own = entry(weights, limit.member) * entry(forces.numerators, limit.member)
   vectors.term_is_at_most_dot(weights, forces.numerators, limit.member)
-  prove own * sum.denominator <= sum.numerator * forces.denominator
   scale = limit.q.numerator.value() * limit.q.denominator.value()
   prove own * sum.denominator * scale <= sum.numerator * forces.denominator * scale
 }

@@ -74,7 +74,6 @@ pub fn check_strength(structure: Structure) -> StrengthSurvey {
   analysis = Analysis(structure)
   limits = limits_of(structure)
   cables = indexes_where(structure.elements, element => element.is_cable())
-  prove cables == cables_of(structure)
   ratings = parallel.filled_by(cables.size + 1, i => {
     analysis.rate(if i == 0 { none } else { cables[i - 1] }, limits)
   })

@@ -48,9 +48,7 @@ pub proof fn term_is_at_most_dot(a: [Int], b: [Int], index: Int) {
   claim entry(a, index) * entry(b, index) <= dot(a, b)
 
   terms = range_list(0, a.size).map(i => entry(a, i) * entry(b, i))
-  prove every each in terms.without(index) { each >= 0 }
   prove terms.without(index).sum() >= 0
-  prove terms.sum() >= terms[index]
 }
 
 pub fn indexes_where<T>(items: [T], is_wanted: fn(T) -> Bool) -> List<Size> {
