@@ -3,6 +3,7 @@
 Solves a pin-jointed structure's equilibrium in exact fractions, in a plane or in space, and then
 again with each cable removed. It prints tensions and compressions, forces that equilibrium can't
 determine, locked-in stresses, free motions, and the bars and cables that can't be removed.
+Given the members' capacities, `--strength` prints the margin on the loads with each cable out.
 
     stet build -o tmp/struts
     tmp/struts examples/canopy.txt
@@ -23,8 +24,11 @@ The last command prints:
 
 With no file, it reads standard input. It exits with 0 if the whole structure stands, 1 if that
 falls or is movable, 2 if the command line is wrong or the model can't be read, and 3 if the report
-can't be written. If the report's reader stops early, as `head` does, it exits quietly with 141. Any
-other code means that it crashed or ran out of memory, and says nothing about the structure.
+can't be written. With `--strength`, 0 means that the whole structure is both STANDS and WITHIN, and
+any other result gives 1.
+
+If the report's reader stops early, as `head` does, it exits quietly with 141. Any other code means
+that it crashed or ran out of memory, and says nothing about the structure.
 
 ## Writing a model
 
@@ -60,7 +64,7 @@ for the canopy without its lower cable, and then two for the whole canopy:
 An undetermined force has no value, only its exact relation to the others. A locked-in stress is a
 set of forces that balance with no load. Any mix of them may be present, so long as no cable pushes.
 
-This is equilibrium in the shape that you entered. It says nothing of strength, buckling or sag, and
+This is equilibrium in the shape that you entered. It says nothing of buckling or sag, and
 it assumes that no cable has spare length. A movable case may be stable, like a hanging weight, or
 not, like a pole on its tip. One that falls might come to rest in another shape. Coordinates are
 taken exactly, so rounding `1/3` to `0.333` can hide a mechanism, or turn it into huge forces.
@@ -69,6 +73,44 @@ There's no limit on size, but exact numbers grow. On four cores, a regular truss
 8 seconds. An irregular tower took 8 seconds at 160 members, and a minute and 1.2 GB at 240. Such
 reports have very long lines, so use `--summary` or `less -S`. Memory also grows with the square of the
 number of joints: 1,000 of them took 1 GB in a plane, even with no members.
+
+## Checking strength
+
+`--strength` prints only a table of margins. It needs at least one `capacity` line, and can't go with
+`--summary`. Without it, capacities are read and checked, but change nothing. Here is the canopy with
+`capacity boom 50 12`, `capacity lower 30` and `capacity upper 10`:
+
+    == Strength ==
+
+      case           verdict  strength    sure   at best  limited by
+      whole          STANDS   DEPENDS     0.735  1.191    boom, upper
+      without lower  STANDS   OVERLOADED  0.735  0.735    upper
+      without upper  STANDS   OVERLOADED  0.750  0.750    boom
+
+Forces *hold* a case if they balance it with no cable pushing, whatever locked-in stress they include.
+A force that equals its capacity is within it.
+
+| Column | Meaning |
+|-|-|
+| verdict | The same as in the report. A row that FALLS ends here. |
+| strength | WITHIN if all forces that hold the case are within every capacity, OVERLOADED if none are, and DEPENDS if only some are. |
+| sure | The largest factor on all the loads at which the case is WITHIN. It's `none` if locked-in stress could pass a capacity at any load, as when stays can be tightened against the piers. |
+| at best | The largest factor on all the loads at which the case isn't OVERLOADED. If it's `unlimited`, the row ends here. |
+| limited by | The members that are at a capacity in all forces that hold the case, within every capacity, at the exact best factor. |
+
+**"At best" is not a safe load.** A real structure only reaches it if its stiffness, prestress or
+yielding shares the load that way. Otherwise a member may be overloaded at any factor above "sure".
+
+Factors are rounded down to three places, and one with no upper limit is `unlimited`. Where a member's
+length isn't a fraction, its capacity divided by its length is rounded down to nine significant digits,
+and that's its *limit* on q. So any error is on the safe side, and all else is exact.
+
+Supports can carry anything, and so can members with no capacity, which are listed below the table
+after `Not checked:`. To allow for buckling, give a bar a lower PUSH. The exit code is only about the
+whole structure, so read the other rows before you take a cable out.
+
+On four cores, trussed bridges of 20 stays and 90 bars took from under a second to 3 seconds. The
+irregular tower took 8 seconds at 160 members, and a minute at 240.
 
 ## What's proved, checked and tested
 
@@ -84,8 +126,9 @@ Verdicts (src/analysis.stet, src/survey.stet and src/main.stet):
 - The summary is written from the whole structure's verdict, and from a list that has each bar and
   cable once, with the verdict for the structure without it. Each section is written from the answer
   for its own case.
-- Apart from `--help`, exit code 0 means that the whole structure stands, and 1 that it doesn't. Both
-  mean that the whole report was printed.
+- Apart from `--help`, exit code 0 means that the whole structure stands, and 1 that it doesn't. With
+  `--strength`, they mean that it is or isn't both STANDS and WITHIN. Both mean that the whole report
+  was printed.
 
 Forces (src/outcome.stet and src/relations.stet):
 
@@ -108,11 +151,24 @@ Motions (src/outcome.stet and src/mechanisms.stet):
   mix of the two-way motions, and none of those is a mix of the others.
 - Each slack cable slackens in some one-way motion. Those are only examples.
 
+Strength (src/margins.stet, src/limits.stet, src/analysis.stet and src/survey.stet):
+
+- The table is written from the whole structure and then each cable once, each with the verdict and
+  margins for its own case. No margin relies on a pushing cable, or on the cable that's out.
+- Given the limits on q, the strength, both factors and the limiting members are exactly as defined
+  above. A factor's thousandths are never too many, and are short by less than one.
+- Each capacity has a limit, which is checked on every run to be on its safe side. So if a case is
+  WITHIN, or at any factor up to "sure", no forces that hold it overload a member. At any factor up to
+  "at best", some don't.
+
 The proofs begin with the structure that was read, and end with the values that the report is written
 from. The rest is **only tested**:
 
 - that the search always ends, with evidence that passes
 - reading the model, and refusing a bad one
+- that there's no limit but those of the capacities, and that each is exact or has just nine digits, so
+  that no margin is understated
+- writing the strength table, and the list of members that aren't checked
 - writing the report: its words, names, relations and decimals, the scale of each motion, and that each
   cable gets a section
 
@@ -125,3 +181,10 @@ the model without that bar.
 | read_back.py | 300 random ones of up to 5 joints, and 30 of 7 to 12 | all |
 | bridge.py | four stayed bridges, of 36 to 84 members | all in two, and every eleventh in the others |
 | large.py | an irregular tower in space, of 96 members | four |
+
+Two more work out the strength table again, by plain linear programs in the members' own forces.
+
+| Script | Models | Rows' margins |
+|-|-|-|
+| strength.py | about 190 random ones, many with ties between members | all |
+| strong_bridge.py | three bridges of 20 stays and 90 bars, each of which has to take under a minute | one in each |
