@@ -1,7 +1,10 @@
 # Notes
 
 ## Open questions
-None.
+1. What should `--peak` show when the largest tension depends on stiffness? The ticket doesn't say, and
+   it will be so in most rows of a structure with spare stays. By rule 3, the row says `undetermined`
+   and ends there. It could also give the range that equilibrium allows, or the cables that might work
+   hardest, but neither was asked for.
 
 ## Rules that must always hold
 1. In every solution that I'm shown, the forces at each joint balance exactly. Where it has relations,
@@ -23,6 +26,9 @@ None.
 13. Neither factor, "sure" or "at best", is ever overstated, and neither is short by 0.001 or more of
     what the limits allow.
 14. No margin relies on a pushing cable, or on the cable that's out.
+15. Each row of the peak table is about its own case, and never names the cable that's out.
+16. A peak tension is only given a value if it's the largest in all forces that hold the case, and it's
+    only labeled undetermined if it differs between two of them.
 
 ## Other rules
 - A case whose loads balance but which can move is MOVABLE, and is never called standing. That includes
@@ -51,3 +57,6 @@ None.
 - Strength is judged by the limits on q alone. So where a limit was rounded down, a force that's a hair
   under its capacity may be over its limit, and rounding may decide which members "limited by" names.
 - A cable that carries nothing isn't at a capacity, so "limited by" never names a slack one.
+- A peak tension has a value even if some cables are undetermined, so long as none of those could ever
+  carry more. One that could at most equal it isn't named under "in", since it needn't carry that much.
+- An undetermined peak names no cable, even if the same one would always work hardest.
