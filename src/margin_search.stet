@@ -6,7 +6,7 @@
 import big { Integer }
 import ./fraction { Fraction }
 import ./integers { one, sum, zero }
-import ./limits { Limit }
+import ./limits { Limit, Side }
 import ./relations { Relations }
 import ./simplex { Multipliers, Region, unit }
 import ./statics { Case, Forces }
@@ -41,11 +41,7 @@ pub fn find_worst(case: Case, relations: Relations, limits: [Limit]) -> Worst {
       :endless(mix) => return :runaway(Forces { ..mixed(relations, terms, mix), denominator: one })
     }
 
-    var weights = List.filled(terms.size, zero)
-    for i, cable in cables { weights[cable] = multipliers.constraints[i] }
-    weights[limit.member] =
-      weights[limit.member].add(multipliers.objective.mul_int(limit.side.sign))
-    ceilings.push(weights)
+    ceilings.push(ceiling_weights(limit.member, limit.side, cables, multipliers, terms.size))
 
     height = Fraction(objective.dot(region.point), region.point[0]).div(limit.q)
     if not height.is_at_most(highest) {
@@ -55,6 +51,20 @@ pub fn find_worst(case: Case, relations: Relations, limits: [Limit]) -> Worst {
   }
 
   :bounded(Peak { forces: mixed(relations, terms, worst_mix), ceilings })
+}
+
+// The multipliers are from maximizing the member's force, with a constraint for each cable.
+pub fn ceiling_weights(
+  member: Size,
+  side: Side,
+  cables: [Size],
+  multipliers: Multipliers,
+  element_count: Size,
+) -> Weights {
+  var weights = List.filled(element_count, zero)
+  for i, cable in cables { weights[cable] = multipliers.constraints[i] }
+  weights[member] = weights[member].add(multipliers.objective.mul_int(side.sign))
+  weights
 }
 
 // The member's q times `slope`, plus `constant`, mustn't be negative.
@@ -119,13 +129,13 @@ fn weights_for(
 }
 
 // For each element, what each part of a mix adds to its numerator.
-fn terms_of(relations: Relations) -> List<Sparse> {
+pub fn terms_of(relations: Relations) -> List<Sparse> {
   parts = [relations.base] + relations.stresses.map(stress => stress.forces)
   List.filled_by(relations.base.numerators.size, k => Sparse(parts.map(part => part.numerators[k])))
 }
 
 // The mix, scaled so that it balances the loads just once.
-fn mixed(relations: Relations, terms: [Sparse], mix: [Integer]) -> Forces {
+pub fn mixed(relations: Relations, terms: [Sparse], mix: [Integer]) -> Forces {
   Forces {
     numerators: terms.map(element_terms => element_terms.dot(mix)),
     denominator: relations.base.denominator.mul(mix[0]),

@@ -1,0 +1,49 @@
+// Looks for forces in which some cable carries more than a given tension. Nothing here is trusted,
+// since the peak_tension module checks the evidence. Like margin_search, it searches among mixes.
+import ./fraction { Fraction }
+import ./integers { one }
+import ./margin_search { Weights, ceiling_weights, mixed, terms_of }
+import ./relations { Relations }
+import ./simplex { Region }
+import ./statics { Forces }
+
+// It's a square, since a tension divided by the cable's length needn't be a fraction.
+pub data Allowance { cable: Size, squared_q: Fraction }
+
+pub type Excess =
+  | found(Forces)              // They hold the case, and give some cable more than its allowance.
+  | impossible(List<Ceiling>)  // There's one for each cable.
+
+// The most that a cable can carry. The weights are on just that cable and some others.
+pub data Ceiling { q: Fraction, weights: Weights }
+
+// Each of the case's cables needs an allowance.
+pub fn find_excess(relations: Relations, allowances: [Allowance]) -> Excess {
+  terms = terms_of(relations)
+  cables = allowances.map(allowance => allowance.cable)
+  var region = Region(cables.map(cable => terms[cable]), relations.stresses.size)
+  var ceilings = List<Ceiling>()
+  for Allowance { cable, squared_q } in allowances {
+    climb = region.maximize(terms[cable])
+    denominator = relations.base.denominator.mul(region.point[0])
+    match climb {
+      :top(multipliers) => {
+        q = Fraction(terms[cable].dot(region.point), denominator)
+        if not q.mul(q).is_at_most(squared_q) {
+          return :found(mixed(relations, terms, region.point))
+        }
+
+        weights = ceiling_weights(cable, :pull, cables, multipliers, terms.size)
+        ceilings.push(Ceiling { q, weights })
+      }
+      :endless(direction) => {
+        // Each step adds at least 1 to q's numerator, so these take q itself past the square.
+        steps = squared_q.floor().add(one).mul(denominator)
+        far = List.filled_by(direction.size, i => region.point[i].add(direction[i].mul(steps)))
+        return :found(mixed(relations, terms, far))
+      }
+    }
+  }
+
+  :impossible(ceilings)
+}
