@@ -4,6 +4,7 @@ import ./fraction { Ratio }
 import ./limits { Limit, are_kept, are_safe_for, kept_limits_overload_nothing, overloads_nothing }
 import ./margins { Margins, as_loaded, find_margins, is_right_strength }
 import ./outcome { Outcome, Verdict, confirm }
+import ./peak_tension { PeakTension, find_peak }
 import ./search { find_evidence, find_obstacle }
 import ./statics { Case }
 import ./structure { Structure }
@@ -172,6 +173,19 @@ pub fn Analysis.rate(self, removed: Size?, limits: [Limit]) -> Rating {
   }
 
   Rating { removed, verdict: outcome.verdict(), margins }
+}
+
+// A case has a peak tension unless it falls.
+pub data PeakCase { removed: Size, verdict: Verdict, peak: PeakTension? }
+
+pub fn Analysis.peak_without(self, removed: Size) -> PeakCase {
+  outcome = @solve(removed)
+  peak = match outcome {
+    :falls(_) => none
+    :balances(solution) => some(find_peak(@structure, @case(removed), solution))
+  }
+
+  PeakCase { removed, verdict: outcome.verdict(), peak }
 }
 
 fn Analysis.case(self, removed: Size?) -> Case {

@@ -70,3 +70,26 @@ test "a force that equals its capacity is within it" {
   analysis = analysis_of("{three_cables}\ncapacity middle {middle}\ncapacity left {left}")
   expect analysis.rate(none, limits_of(analysis.structure)).margins?.strength() == strength
 }
+
+test "no peak tension relies on the cable that's out, or names it" (seed: u32) {
+  for variant in 0..5 {
+    analysis = analysis_of(random_model(u64(Int(seed) * 5 + variant)))
+    for member, element in analysis.structure.elements {
+      if not element.is_cable() { continue }
+      var smaller = analysis.structure
+      _ = smaller.elements.remove(member)
+      var expected: PeakTension? = match Analysis(smaller).solve(none) {
+        :falls(_) => none
+        :balances(solution) => some(find_peak(smaller, smaller.whole_case(), solution))
+      }
+
+      if edit expected is some(:determined(hardest)) {
+        for edit cable in hardest.cables {
+          if cable >= member { cable += 1 }
+        }
+      }
+
+      expect analysis.peak_without(member).peak == expected
+    }
+  }
+}

@@ -6,7 +6,7 @@ import ./integers { is_positive }
 import ./mechanisms { are_complete, are_independent }
 import ./relations { Relations }
 import ./search { Collapse, Equilibrium, Evidence }
-import ./statics { AnyMotion, Case, Motion }
+import ./statics { AnyMotion, Case, Forces, Motion }
 import ./vectors { entry, values }
 
 pub type Outcome =
@@ -20,6 +20,10 @@ pub data Solution {
   forces: List<Force>,  // One for each element.
   motions: List<FreeMotion>,
   relations: Relations,
+
+  // Every cable that can be in tension is. Like the relations' base, it's just one of the ways to
+  // hold the case, so it mustn't be shown as the value of an undetermined force.
+  taut: Forces,
 }
 
 // A member's tension divided by its length, or a support's reaction.
@@ -68,8 +72,9 @@ spec fn FreeMotion.names_a_push(self, forces: AnyForces) -> Bool {
   any cable in @slackened { entry(forces.numerators, cable) < 0 }
 }
 
-spec fn Solution.is_true_of(self, case: Case) -> Bool {
+pub spec fn Solution.is_true_of(self, case: Case) -> Bool {
   @relations.is_true_of(case)
+    and case.is_held_by(@taut.value())
     and @forces.size == case.roles.size
     and (every element, force in @forces { force.is_true_of(case, element) })
     and (every element, force in @forces { (force is :undetermined) == @relations.vary(element) })
@@ -199,7 +204,7 @@ fn confirm_equilibrium(case: Case, found: Equilibrium) -> Solution {
     }
   }
 
-  Solution { forces, motions, relations }
+  Solution { forces, motions, relations, taut: found.taut }
 }
 
 fn force_in(case: Case, relations: Relations, element: Size) -> Force {

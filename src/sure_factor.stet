@@ -60,7 +60,7 @@ fn factor_for(usage: Fraction) -> Factor {
   if usage.is_zero() { :unlimited } else { :up_to(usage.inverse()) }
 }
 
-spec fn never_passes(case: Case, limit: Limit, usage: Ratio) -> Bool {
+pub spec fn never_passes(case: Case, limit: Limit, usage: Ratio) -> Bool {
   every forces: AnyForces {
     if case.is_held_by(forces) { limit.usage_by(forces).is_at_most(usage) }
   }
@@ -123,7 +123,7 @@ proof fn enough_stress_passes(
 
 // The cables can only add to the weighted sum, so the member can't carry more than makes up all of
 // it.
-fn confirm_ceiling(
+pub fn confirm_ceiling(
   case: Case,
   relations: Relations,
   limit: Limit,
