@@ -1,4 +1,4 @@
-// struts [--summary | --strength] [FILE]
+// struts [--summary | --strength | --peak] [FILE]
 import cli
 import io
 import system
@@ -21,13 +21,20 @@ import ./survey
 // A capacity is the greatest force that a member may carry. A bar needs PULL and PUSH, and a cable
 // takes only PULL. --strength needs at least one, and can't go with --summary.
 //
+// --peak needs a cable, and can't go with --summary or --strength. Where the largest tension
+// depends on stiffness, it says "undetermined".
+//
 // Exits with 0 if the whole structure stands, and with 1 if it falls or can move. With --strength,
 // it only exits with 0 if the whole structure both STANDS and is WITHIN its capacities.
 data Options {
   file: cli.FileOrDash?,  // the model
   summary: Bool,          // print only the verdicts
   strength: Bool,         // print only the margins on the capacities, with each cable out
-} where not (summary and strength), "--strength can't be used with --summary"
+  peak: Bool,             // print only the hardest-working cable, with each cable out
+}
+  where not (summary and strength), "--strength can't be used with --summary",
+    not (peak and summary), "--peak can't be used with --summary",
+    not (peak and strength), "--peak can't be used with --strength"
 
 Options is cli.Cli { file as "FILE", summary as "-s --summary" }
 
@@ -102,6 +109,15 @@ fn main() -> u8 {
 
     findings = survey.check_strength(structure)
     return finish(findings.report, findings.is_sound)
+  }
+
+  if options.peak {
+    if not structure.has_cable() {
+      return io.report(2, "struts: --peak needs a cable, but the model has none")
+    }
+
+    findings = survey.find_peaks(structure)
+    return finish(findings.report, findings.whole is :stands)
   }
 
   findings = survey.run(structure, is_summary_only: options.summary)

@@ -1,6 +1,6 @@
 // These tests run the real main on a simulated machine.
 import server/scenarios { CommandResult, run_command, start_command, write_file }
-import ./samples { hanger }
+import ./samples { hanger, three_cables }
 
 const canopy: [u8] = embed "../examples/canopy.txt"
 const mast: [u8] = embed "../examples/mast.txt"
@@ -61,7 +61,7 @@ test "a tensegrity prism has one hidden mechanism and one locked-in stress" with
 }
 
 test "capacities change no report or exit code, though the members are overloaded" with scenarios {
-  arguments = each("", "--summary")
+  arguments = each("", "--summary", "--peak")
   with_model("", () => {
     run = run_command(arguments, input: "{hanger}\ncapacity left 1/7\ncapacity right 0.1")
     expect run == run_command(arguments, input: hanger) and run.exit_code == 0
@@ -104,6 +104,7 @@ test "--help describes a model's lines, and exits with 0" with scenarios {
     run = run_command("--help")
     expect run.exit_code == 0 and run.stdout.contains("cable NAME JOINT JOINT")
     expect run.stdout.contains("capacity MEMBER PULL [PUSH]") and run.stdout.contains("--strength")
+    expect run.stdout.contains("--peak")
   })
 }
 
@@ -282,5 +283,213 @@ test "--strength is refused with --summary" with scenarios {
     run = run_command(arguments)
     expect run.exit_code == 2 and run.stdout == ""
     expect run.stderr.contains("--strength can't be used with --summary")
+  })
+}
+
+fn expect_peaks(model: [u8], exit_code: u8, stdout: Str) {
+  with_model(model, () => {
+    expect run_command("--peak model") == CommandResult { exit_code, stdout }
+  })
+}
+
+test "--peak shows the hardest-working cable with each cable out" with scenarios {
+  expected = """
+    == Peak tension ==
+
+      case           verdict  tension  in
+      without lower  STANDS   13.6     upper
+      without upper  STANDS   20       lower
+
+    """
+  expect_peaks(concat([canopy, "capacity upper 10"]), 0, expected)
+}
+
+const fan = """
+  joint hook 0 0
+  joint A -1 1
+  joint B 0 1
+  joint C 1 1
+  support A
+  support B
+  support C
+  cable west A hook
+  cable middle B hook
+  cable east C hook
+  load hook 0 -10
+  """
+
+test "cables that carry exactly the peak are all named" with scenarios {
+  expected = """
+    == Peak tension ==
+
+      case            verdict  tension   in
+      without west    MOVABLE  10        middle
+      without middle  STANDS   ~7.07107  west, east
+      without east    MOVABLE  10        middle
+
+    """
+  expect_peaks(fan, 0, expected)
+}
+
+test "tensions that only round alike aren't a tie" with scenarios {
+  expected = """
+    == Peak tension ==
+
+      case            verdict  tension   in
+      without west    FALLS
+      without middle  STANDS   ~7.07107  west
+      without east    STANDS   ~10.0000  middle
+
+    """
+  expect_peaks("{fan}\nload hook 0.0000001 0", 0, expected)
+}
+
+test "the peak is a force and not a q, and bars and supports don't count" with scenarios {
+  model = """
+    joint hook 0 0
+    joint A -30 40
+    joint B 4 3
+    joint C 12 5
+    joint D 50 10
+    joint E 50 0
+    support A
+    support B
+    support C
+    support D
+    support E x
+    cable long A hook
+    cable short B hook
+    cable flat C hook
+    bar rod D E
+    load hook 0 -10
+    load E 0 -100
+    """
+  expected = """
+    == Peak tension ==
+
+      case           verdict  tension   in
+      without long   FALLS
+      without short  STANDS   ~9.52381  long
+      without flat   STANDS   8         long
+
+    """
+  expect_peaks(model, 0, expected)
+}
+
+test "--peak works in space" with scenarios {
+  model = """
+    joint hook 0 0 0
+    joint A 3 0 4
+    joint B 0 3 4
+    joint C -3 0 4
+    joint D 0 -3 4
+    support A
+    support B
+    support C
+    support D
+    cable east A hook
+    cable north B hook
+    cable west C hook
+    cable south D hook
+    load hook 3 3/2 -20
+    """
+  expected = """
+    == Peak tension ==
+
+      case           verdict  tension  in
+      without east   STANDS   11.25    south
+      without north  STANDS   13.75    west
+      without west   FALLS
+      without south  FALLS
+
+    """
+  expect_peaks(model, 0, expected)
+}
+
+test "slack cables have a peak of 0, and a movable structure exits with 1" with scenarios {
+  model = """
+    joint roof 0 5
+    joint lamp 0 0
+    joint east 4 0
+    joint far 8 3
+    support roof
+    support east
+    support far
+    bar rod roof lamp
+    cable near lamp east
+    cable long lamp far
+    load lamp 0 -8
+    """
+  expected = """
+    == Peak tension ==
+
+      case          verdict  tension  in
+      without near  MOVABLE  0
+      without long  MOVABLE  0
+
+    """
+  expect_peaks(model, 1, expected)
+}
+
+test "the peak is 0 if no cable is left" with scenarios {
+  expected = """
+    == Peak tension ==
+
+      case           verdict  tension  in
+      without right  MOVABLE  0
+
+    """
+  expect_peaks("{hanger.replace("cable left", "bar left")}\nload C 6 0", 1, expected)
+}
+
+test "a peak that depends on stiffness has no value, and names no cable" with scenarios {
+  expected = """
+    == Peak tension ==
+
+      case            verdict  tension       in
+      without middle  STANDS   undetermined
+      without left    MOVABLE  undetermined
+      without right   MOVABLE  undetermined
+      without spare   STANDS   undetermined
+
+    """
+  expect_peaks("{three_cables}\ncable spare D C", 0, expected)
+}
+
+test "a peak that no undetermined cable could pass has its value" with scenarios {
+  lamp = "joint L 3 1\nsupport L x\ncable cord B L\nload L 0 -9"
+  expected = """
+    == Peak tension ==
+
+      case            verdict  tension  in
+      without middle  STANDS   9        cord
+      without left    MOVABLE  9        cord
+      without right   MOVABLE  9        cord
+      without cord    FALLS
+      without spare   STANDS   9        cord
+
+    """
+  expect_peaks("{three_cables}\n{lamp}\ncable spare D C", 0, expected)
+}
+
+test "--peak is refused without a cable, or with a wrong capacity" with scenarios {
+  rod = "joint roof 0 5\njoint lamp 0 0\nsupport roof\nsupport lamp x\nbar rod roof lamp"
+  (model, message) = each(
+    ("{rod}\nload lamp 0 -8", "--peak needs a cable, but the model has none"),
+    ("{rod}\ncapacity rod 50", "line 6: rod is a bar, so expected: capacity MEMBER PULL PUSH"),
+  )
+
+  with_model(model, () => {
+    expect run_command("--peak model")
+      == CommandResult { exit_code: 2, stderr: "struts: {message}\n" }
+  })
+}
+
+test "--peak is refused with --summary or --strength" with scenarios {
+  other = each("--summary", "--strength")
+  with_model(concat([canopy, "capacity upper 10"]), () => {
+    run = run_command("--peak {other} model")
+    expect run.exit_code == 2 and run.stdout == ""
+    expect run.stderr.contains("--peak can't be used with {other}")
   })
 }

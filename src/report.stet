@@ -1,12 +1,12 @@
 // Puts outcomes into words and tables.
 import unicode { Align }
-import ./analysis { Rating, is_right_outcome }
+import ./analysis { PeakCase, Rating, is_right_outcome }
 import ./fraction { Fraction }
 import ./integers { zero }
 import ./margins { Factor }
 import ./outcome { Force, FreeMotion, Outcome, Solution, Verdict }
 import ./relations { Relations }
-import ./rounding { decimal, decimal_times_root, three_places_down }
+import ./rounding { decimal, decimal_root, decimal_times_root, three_places_down }
 import ./search { Stress }
 import ./structure { Element, Structure, axis_names }
 import ./vectors { indexes_where }
@@ -81,6 +81,26 @@ fn factor_text(factor: Factor) -> Text {
     :up_to(largest) => three_places_down(largest)
     :unlimited => "unlimited"
   }
+}
+
+pub fn peak_tensions(structure: Structure, cases: [PeakCase]) -> Text {
+  headings: List<Text> = ["case", "verdict", "tension", "in"]
+  rows = [headings] + cases.map(case => peak_row(structure, case))
+  "== Peak tension ==\n\n{indented_table(rows, [])}"
+}
+
+fn peak_row(structure: Structure, case: PeakCase) -> List<Text> {
+  var row: List<Text> = ["without {name_of(structure, case.removed)}", label(case.verdict)]
+  peak = case.peak else return row
+  match peak {
+    :undetermined => row.push("undetermined")
+    :determined(hardest) => {
+      row.push(decimal_root(hardest.squared_tension))
+      if not hardest.cables.is_empty() { row.push(list_names(structure, hardest.cables)) }
+    }
+  }
+
+  row
 }
 
 pub fn case_section(structure: Structure, removed: Size?, outcome: Outcome) -> Text {

@@ -16,6 +16,13 @@ pub fn decimal_times_root(factor: Fraction, square: Fraction) -> Text {
   signed_root(factor.is_negative(), factor.mul(factor).mul(square))
 }
 
+// Writes the square root of `square` in the same way.
+pub fn decimal_root(square: Fraction) -> Text {
+  require not square.is_negative()
+
+  signed_root(false, square)
+}
+
 // Writes exactly three places, rounded down, so that a margin is never overstated.
 pub fn three_places_down(number: Fraction) -> Text {
   require not number.is_negative()

@@ -149,6 +149,8 @@ pub fn Element.has_capacity(self) -> Bool {
   self is :member(member) and member.capacity is not none
 }
 
+pub fn Structure.has_cable(self) -> Bool { @elements.any(element => element.is_cable()) }
+
 pub fn Structure.has_capacity(self) -> Bool { @elements.any(element => element.has_capacity()) }
 
 // The case in which every member is in place.

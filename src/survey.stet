@@ -1,6 +1,6 @@
 // Solves the whole structure, and then the structure without each member, and reports on them all.
 import parallel
-import ./analysis { Analysis, Rating, is_right_rating, is_right_verdict, is_sound }
+import ./analysis { Analysis, PeakCase, Rating, is_right_rating, is_right_verdict, is_sound }
 import ./limits { limits_of }
 import ./outcome { Verdict }
 import ./report { Removal }
@@ -82,5 +82,19 @@ pub fn check_strength(structure: Structure) -> StrengthSurvey {
     report: report.strength(structure, ratings),
     is_sound: ratings[0].is_sound(),
     ratings,
+  }
+}
+
+pub data PeakSurvey { report: Text, whole: Verdict, cases: List<PeakCase> }
+
+// Finds the peak tension without each cable. The whole structure has no row, only a verdict.
+pub fn find_peaks(structure: Structure) -> PeakSurvey {
+  analysis = Analysis(structure)
+  cables = indexes_where(structure.elements, element => element.is_cable())
+  cases = parallel.filled_by(cables.size, i => analysis.peak_without(cables[i]))
+  PeakSurvey {
+    report: report.peak_tensions(structure, cases),
+    whole: analysis.solve(none).verdict(),
+    cases,
   }
 }
