@@ -1,5 +1,6 @@
 #!/usr/bin/env python3
 """Reads back the reports for stayed bridges, in which nearly every force is a relation."""
+from plain_peak import check_row, read_peaks
 from plain_statics import Model
 from report_check import check_bar_verdict, check_report
 
@@ -39,3 +40,7 @@ for is_trussed, extra, expected in [
     # Each bar takes a run of its own, so of a truss's many, this only tries every eleventh.
     for bar in model.bars()[:: 11 if is_trussed else 1]:
         check_bar_verdict(model, bar, verdicts[bar])
+
+    # The plain linear programs are slow too, so this only tries every sixth row of the peak table.
+    for cable, row in list(read_peaks(model).items())[::6]:
+        check_row(model.without(cable), row)

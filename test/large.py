@@ -3,6 +3,7 @@
 import random
 import sys
 
+from plain_peak import read_peaks
 from plain_statics import Model
 from report_check import check_bar_verdict, check_report, run
 
@@ -40,3 +41,7 @@ for bar in model.bars()[:2] + model.bars()[-2:]:
 # A story adds 16 members and 12 equations.
 _, ((_, _, whole), *removals), _ = run(model)
 assert len(removals) == 8 * stories and whole.count("Locked-in stress") == 4 * stories
+
+# Unless it falls, the crossed cables in the other stories can still be tightened against the bars.
+for cable, row in read_peaks(model).items():
+    assert row == (["FALLS"] if verdicts[cable] == "FALLS" else ["STANDS", "undetermined"])

@@ -6,25 +6,7 @@ from collections import Counter
 
 from plain_statics import Model, is_cable
 from plain_strength import plain_margins, read_strength
-from random_models import random_frame, random_model
-
-
-def random_hanger(rng):
-    """A beam hangs from cables that share its load. Most lengths are whole, so margins often tie."""
-    count = rng.randint(1, 4)
-    lines = ["support D0 x"]
-    for i in range(count):
-        lines += [f"joint D{i} {3 * i} 0", f"load D{i} 0 -{rng.randint(0, 2)}"]
-        if i > 0:
-            lines += [f"bar deck{i} D{i - 1} D{i}", f"joint U{i} {3 * i - 1.5} -2"]
-            lines += [f"bar fall{i} D{i - 1} U{i}", f"bar rise{i} U{i} D{i}"]
-        if i > 1 and rng.random() < 0.7:
-            lines.append(f"bar chord{i} U{i - 1} U{i}")
-    for i in range(rng.randint(2, 7)):
-        joint = rng.randrange(count)
-        lines += [f"joint T{i} {3 * (joint + rng.randint(-1, 1))} 4", f"support T{i}"]
-        lines.append(f"cable stay{i} T{i} D{joint}")
-    return Model("\n".join(lines))
+from random_models import random_frame, random_hanger, random_model
 
 
 def with_capacities(model, rng):
