@@ -178,7 +178,31 @@ pub fn Analysis.rate(self, removed: Size?, limits: [Limit]) -> Rating {
 // A case has a peak tension unless it falls.
 pub data PeakCase { removed: Size, verdict: Verdict, peak: PeakTension? }
 
+pub spec fn is_right_peak(structure: Structure, found: PeakCase) -> Bool {
+  is_right_verdict(structure, found.removed, found.verdict)
+    and (found.peak is none) == (found.verdict is :falls)
+    and if found.peak is some(peak) {
+      any case: Case {
+        structure.has_case(case, found.removed)
+          and is_held_alike(structure, found.removed, case)
+          and peak.is_true_of(structure, case)
+      }
+    }
+}
+
+// It names only cables, and never the one that's out.
+pub spec fn PeakCase.names_only_cables_left(self, structure: Structure) -> Bool {
+  if @peak is some(:determined(hardest)) {
+    every cable in hardest.cables {
+      cable != @removed and structure.elements.get(cable) is some(element) and element.is_cable()
+    }
+  }
+}
+
 pub fn Analysis.peak_without(self, removed: Size) -> PeakCase {
+  claim result.removed == removed and is_right_peak(@structure, result)
+  claim result.names_only_cables_left(@structure)
+
   outcome = @solve(removed)
   peak = match outcome {
     :falls(_) => none

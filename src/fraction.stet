@@ -46,9 +46,28 @@ pub spec fn Ratio.is_at_most(self, other: Ratio) -> Bool {
   @numerator * other.denominator <= other.numerator * @denominator
 }
 
+pub spec fn Ratio.equals(self, other: Ratio) -> Bool {
+  @numerator * other.denominator == other.numerator * @denominator
+}
+
 pub proof fn at_most_is_transitive(a: Ratio, b: Ratio, c: Ratio) {
   require a.denominator > 0, b.denominator > 0, c.denominator > 0
   claim if a.is_at_most(b) and b.is_at_most(c) { a.is_at_most(c) }
+}
+
+pub proof fn equal_ratios_compare_alike(a: Ratio, b: Ratio, other: Ratio) {
+  require a.denominator > 0, b.denominator > 0, other.denominator > 0, a.equals(b)
+  claim a.is_at_most(other) == b.is_at_most(other) and other.is_at_most(a) == other.is_at_most(b)
+
+  at_most_is_transitive(a, b, other)
+  at_most_is_transitive(b, a, other)
+  at_most_is_transitive(other, a, b)
+  at_most_is_transitive(other, b, a)
+}
+
+pub proof fn equal_ratios_have_equal_products(a: Ratio, b: Ratio, other: Ratio) {
+  require a.equals(b)
+  claim a.times(other).equals(b.times(other)) and other.times(a).equals(other.times(b))
 }
 
 // Reads a number such as 3, -2.5 or 7/3.

@@ -50,6 +50,7 @@ fn main() -> u8 {
   claim every cli.read<Options> returned asked {
     every model_file.parse(_) returned structure {
       asked.strength
+        or (asked.peak and not structure.has_cable())
         or result == 3
         or result == if is_right_verdict(structure, none, :stands) { 0 } else { 1 }
     }
@@ -66,6 +67,13 @@ fn main() -> u8 {
     }
   }
 
+  // With --peak, it's refused if it has no cable.
+  claim every cli.read<Options> returned asked {
+    every model_file.parse(_) returned structure {
+      if asked.peak and not structure.has_cable() { result == 2 }
+    }
+  }
+
   // However it's run, it only exits with 0 if the model stands.
   claim every model_file.parse(_) returned structure {
     result != 0 or is_right_verdict(structure, none, :stands)
@@ -77,6 +85,8 @@ fn main() -> u8 {
     any cli.read<Options> returned asked {
       if asked.strength {
         any survey.check_strength(_) returned findings { io.printed() == findings.report }
+      } else if asked.peak {
+        any survey.find_peaks(_) returned findings { io.printed() == findings.report }
       } else {
         any survey.run(_, _) returned findings { io.printed() == findings.report }
       }
@@ -89,6 +99,10 @@ fn main() -> u8 {
   }
 
   claim before survey.check_strength(solved) {
+    last model_file.parse returned parsed and identical(parsed, solved)
+  }
+
+  claim before survey.find_peaks(solved) {
     last model_file.parse returned parsed and identical(parsed, solved)
   }
 

@@ -207,6 +207,7 @@ spec fn Structure.squared_span(self, member: Member, axis: Int) -> Int {
 pub fn Structure.squared_length(self, member: Member) -> Fraction {
   claim @true_squared_length(member).denominator > 0
   claim @true_squared_length(member).is_at_most(result.value())
+  claim result.value().is_at_most(@true_squared_length(member))
 
   var total = Integer.from_int(0)
   for axis in 0..@dimensions {

@@ -1,6 +1,8 @@
 // Solves the whole structure, and then the structure without each member, and reports on them all.
 import parallel
-import ./analysis { Analysis, PeakCase, Rating, is_right_rating, is_right_verdict, is_sound }
+import ./analysis {
+  Analysis, PeakCase, Rating, is_right_peak, is_right_rating, is_right_verdict, is_sound,
+}
 import ./limits { limits_of }
 import ./outcome { Verdict }
 import ./report { Removal }
@@ -89,6 +91,17 @@ pub data PeakSurvey { report: Text, whole: Verdict, cases: List<PeakCase> }
 
 // Finds the peak tension without each cable. The whole structure has no row, only a verdict.
 pub fn find_peaks(structure: Structure) -> PeakSurvey {
+  claim is_right_verdict(structure, none, result.whole)
+
+  // Each cable is listed once, with the verdict and the peak for the structure without it.
+  claim result.cases.map(case => Int(case.removed)) == cables_of(structure)
+  claim every case in result.cases {
+    is_right_peak(structure, case) and case.names_only_cables_left(structure)
+  }
+
+  // Those are the cases that the table is written from.
+  claim result.report == report.peak_tensions(structure, result.cases)
+
   analysis = Analysis(structure)
   cables = indexes_where(structure.elements, element => element.is_cable())
   cases = parallel.filled_by(cables.size, i => analysis.peak_without(cables[i]))
