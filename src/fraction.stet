@@ -58,11 +58,6 @@ pub proof fn at_most_is_transitive(a: Ratio, b: Ratio, c: Ratio) {
 pub proof fn equal_ratios_compare_alike(a: Ratio, b: Ratio, other: Ratio) {
   require a.denominator > 0, b.denominator > 0, other.denominator > 0, a.equals(b)
   claim a.is_at_most(other) == b.is_at_most(other) and other.is_at_most(a) == other.is_at_most(b)
-
-  at_most_is_transitive(a, b, other)
-  at_most_is_transitive(b, a, other)
-  at_most_is_transitive(other, a, b)
-  at_most_is_transitive(other, b, a)
 }
 
 pub proof fn equal_ratios_have_equal_products(a: Ratio, b: Ratio, other: Ratio) {

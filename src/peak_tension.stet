@@ -178,11 +178,6 @@ fn check_under(structure: Structure, forces: Forces, cable: Size, square: Fracti
   q = forces.at(cable)
   tension = squared_tension(structure, cable, q)
   proof same_q_has_same_force(structure, forces.value(), cable, q.value(), tension.value())
-  proof equal_ratios_compare_alike(
-    tension.value(),
-    squared_force(structure, forces.value(), cable),
-    square.value(),
-  )
   tension.is_at_most(square)
 }
 
@@ -232,7 +227,6 @@ fn confirm_under(
     prove unit_limit.usage_by(forces).is_at_most(ceiling.q.value())
     prove q_in(forces, cable).is_at_most(ceiling.q.value())
     force_grows_with_q(q_in(forces, cable), ceiling.q.value(), length)
-    at_most_is_transitive(squared_force(structure, forces, cable), exact, square.value())
   }
 }
 
@@ -273,11 +267,6 @@ fn confirm_reaches(
   tension = squared_tension(structure, cable, q)
   spec taut = solution.taut.value()
   proof same_q_has_same_force(structure, taut, cable, q.value(), tension.value())
-  proof equal_ratios_compare_alike(
-    tension.value(),
-    squared_force(structure, taut, cable),
-    square.value(),
-  )
   if not square.is_at_most(tension) { return false }
   if not (solution.forces[cable] is :determined(value) and value == q) {
     panic("only a determined cable carries a peak")
@@ -290,11 +279,6 @@ fn confirm_reaches(
     }
   } by {
     same_q_has_same_force(structure, forces, cable, q.value(), tension.value())
-    equal_ratios_compare_alike(
-      tension.value(),
-      squared_force(structure, forces, cable),
-      square.value(),
-    )
   }
 
   true
@@ -310,7 +294,6 @@ fn squared_tension(structure: Structure, cable: Size, q: Fraction) -> Fraction {
     squared(q.numerator).mul(found.numerator),
     squared(q.denominator).mul(found.denominator),
   )
-  proof equal_ratios_have_equal_products(found.value(), length, q.value().squared())
   proof equal_ratios_compare_alike(
     q.value().squared().times(found.value()),
     q.value().squared().times(length),
@@ -342,13 +325,7 @@ proof fn same_q_has_same_force(
   claim force.equals(squared_force(structure, forces, cable))
   claim squared_force(structure, forces, cable).denominator > 0
 
-  prove q.squared().equals(q_in(forces, cable).squared())
   equal_ratios_have_equal_products(q.squared(), q_in(forces, cable).squared(), length)
-  equal_ratios_compare_alike(
-    q.squared().times(length),
-    squared_force(structure, forces, cable),
-    force,
-  )
 }
 
 proof fn force_grows_with_q(low: Ratio, high: Ratio, squared_length: Ratio) {
