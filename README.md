@@ -4,6 +4,7 @@ Solves a pin-jointed structure's equilibrium in exact fractions, in a plane or i
 again with each cable removed. It prints tensions and compressions, forces that equilibrium can't
 determine, locked-in stresses, free motions, and the bars and cables that can't be removed.
 Given the members' capacities, `--strength` prints the margin on the loads with each cable out.
+`--peak` needs no capacities, and prints the cable that then works hardest.
 
     stet build -o tmp/struts
     tmp/struts examples/canopy.txt
@@ -112,6 +113,32 @@ whole structure, so read the other rows before you take a cable out.
 On four cores, trussed bridges of 20 stays and 90 bars took from under a second to 3 seconds. The
 irregular tower took 8 seconds at 160 members, and a minute at 240.
 
+## Finding the hardest-working cable
+
+`--peak` prints only a table, with a row for each cable that's taken out. It needs at least one cable,
+and can't go with `--summary` or `--strength`. Capacities change nothing here, and the exit code is the
+same as for the full report. Here is the canopy:
+
+    == Peak tension ==
+
+      case           verdict  tension  in
+      without lower  STANDS   13.6     upper
+      without upper  STANDS   20       lower
+
+| Column | Meaning |
+|-|-|
+| verdict | The same as in the report. A row that FALLS ends here. |
+| tension | The largest tension among the cables that are left. Bars and supports don't count. If no cable is left, or all are slack, it's `0` and the row ends here. |
+| in | Each cable that carries exactly that tension. The exact forces are compared, so two that only round alike aren't a tie. |
+
+**If the largest tension depends on stiffness, it's `undetermined`,** and the row ends there. Expect
+that where the cables that are left can share the load in more than one way, or be tightened against
+each other or the supports. It may then be more than any force that the report gives a value. A row
+with undetermined cables only has a value if none of those could ever carry more, and it doesn't name
+them.
+
+On four cores, the trussed bridges took under a second, and the tower of 240 members took 10 seconds.
+
 ## What's proved, checked and tested
 
 The search for an answer isn't proved. It has to give evidence, which is **checked on every run**
@@ -161,6 +188,14 @@ Strength (src/margins.stet, src/limits.stet, src/analysis.stet and src/survey.st
   WITHIN, or at any factor up to "sure", no forces that hold it overload a member. At any factor up to
   "at best", some don't.
 
+Peak tension (src/peak_tension.stet, src/analysis.stet and src/survey.stet):
+
+- The table is written from each cable once, in the model's order, with the verdict and the peak for
+  the structure without it. A row names only cables, and never the one that's out.
+- If a tension has a value, no cable carries more in any forces that hold the case. Unless it's 0, the
+  cables that are named are just those that carry it in all such forces, and there's at least one.
+- If it's undetermined, the largest tension differs between two sets of forces that hold the case.
+
 The proofs begin with the structure that was read, and end with the values that the report is written
 from. The rest is **only tested**:
 
@@ -169,6 +204,7 @@ from. The rest is **only tested**:
 - that there's no limit but those of the capacities, and that each is exact or has just nine digits, so
   that no margin is understated
 - writing the strength table, and the list of members that aren't checked
+- writing the peak table, with its decimals
 - writing the report: its words, names, relations and decimals, the scale of each motion, and that each
   cable gets a section
 
@@ -188,3 +224,6 @@ Two more work out the strength table again, by plain linear programs in the memb
 |-|-|-|
 | strength.py | about 190 random ones, many with ties between members | all |
 | strong_bridge.py | three bridges of 20 stays and 90 bars, each of which has to take under a minute | one in each |
+
+The peak table is worked out again too, from each cable's least and greatest force. peak.py does that
+for every row of about 280 random models, and bridge.py for every sixth row of its four bridges.
