@@ -19,6 +19,8 @@ pub data Ceiling { q: Fraction, weights: Weights }
 
 // Each of the case's cables needs an allowance.
 pub fn find_excess(relations: Relations, allowances: [Allowance]) -> Excess {
+  require allowances.all(allowance => allowance.cable < relations.base.numerators.size)
+
   terms = terms_of(relations)
   cables = allowances.map(allowance => allowance.cable)
   var region = Region(cables.map(cable => terms[cable]), relations.stresses.size)
