@@ -143,16 +143,18 @@ On four cores, the trussed bridges took under a second, and the tower of 240 mem
 
 The search for an answer isn't proved. It has to give evidence, which is **checked on every run**
 against the joints' equations. If a check failed, the program would panic and print no report.
-It's **proved** that an answer that passes these checks is right in the ways below. Forces *hold* a
-case if they balance each joint exactly, with no cable pushing and nothing in the removed member.
+It's **proved** that an answer that passes these checks is right in the ways below.
+
+A *case* is the whole structure, or the structure with one member out. Forces *hold* a case if they
+balance each joint exactly, with no cable pushing and nothing in the member that's out. A *free motion*
+is a small one that lifts no load, stretches no cable, and that every bar and support allows.
 
 Verdicts (src/analysis.stet, src/survey.stet and src/main.stet):
 
 - A case falls just if no forces hold it. Otherwise it's movable if it has a free motion, and stands
   if it has none.
-- The summary is written from the whole structure's verdict, and from a list that has each bar and
-  cable once, with the verdict for the structure without it. Each section is written from the answer
-  for its own case.
+- The summary has the whole structure's verdict, and then each bar and cable once, with the verdict for
+  the structure without it. Each section of the report has the answer for its own case.
 - Apart from `--help`, exit code 0 means that the whole structure stands, and 1 that it doesn't. With
   `--strength`, they mean that it is or isn't both STANDS and WITHIN. Both mean that the whole report
   was printed.
@@ -180,33 +182,33 @@ Motions (src/outcome.stet and src/mechanisms.stet):
 
 Strength (src/margins.stet, src/limits.stet, src/analysis.stet and src/survey.stet):
 
-- The table is written from the whole structure and then each cable once, each with the verdict and
-  margins for its own case. No margin relies on a pushing cable, or on the cable that's out.
-- Given the limits on q, the strength, both factors and the limiting members are exactly as defined
-  above. A factor's thousandths are never too many, and are short by less than one.
-- Each capacity has a limit, which is checked on every run to be on its safe side. So if a case is
-  WITHIN, or at any factor up to "sure", no forces that hold it overload a member. At any factor up to
-  "at best", some don't.
+- There's a row for the whole structure and then one for each cable, each with the verdict and margins
+  for its own case. No margin relies on a pushing cable, or on the cable that's out.
+- The strength, both factors and "limited by" are just as defined above, with each capacity replaced
+  by its limit on q. Rounding a factor to three places never raises it, and takes off less than 0.001.
+- No limit allows more than its capacity, which is checked on every run. So if a case is WITHIN, or at
+  any factor up to "sure", no forces that hold it pass a capacity. At any factor up to "at best", there
+  are forces that hold it within every capacity.
 
 Peak tension (src/peak_tension.stet, src/analysis.stet and src/survey.stet):
 
-- The table is written from each cable once, in the model's order, with the verdict and the peak for
-  the structure without it. A row names only cables, and never the one that's out.
-- If a tension has a value, no cable carries more in any forces that hold the case. Unless it's 0, the
-  cables that are named are just those that carry it in all such forces, and there's at least one.
+- There's a row for each cable, in the model's order, with the verdict and the peak for the structure
+  without it. "in" names only cables, and never the one that's out.
+- If a tension has a value, no cable carries more than that exact value in any forces that hold the
+  case. Unless it's 0, "in" names just the cables that always carry that much, and there's at least one.
 - If it's undetermined, the largest tension differs between two sets of forces that hold the case.
 
-The proofs begin with the structure that was read, and end with the values that the report is written
-from. The rest is **only tested**:
+The proofs begin with the structure that was read, and end with the exact answers, before they're put
+into words and decimals. A decimal with `~` is rounded to the nearest, so a force may be a hair more
+than it shows. The rest is **only tested**:
 
 - that the search always ends, with evidence that passes
-- reading the model, and refusing a bad one
-- that there's no limit but those of the capacities, and that each is exact or has just nine digits, so
-  that no margin is understated
-- writing the strength table, and the list of members that aren't checked
-- writing the peak table, with its decimals
-- writing the report: its words, names, relations and decimals, the scale of each motion, and that each
-  cable gets a section
+- reading the model, and refusing a bad one or options that clash
+- that the limits on q are no stricter than the capacities, but for the rounding to nine digits, so that
+  nothing else lowers a margin or makes a case OVERLOADED
+- working out a member's force in the report from its `q` and its length
+- writing the report and both tables: that each row and section is printed, their words, names,
+  relations and decimals, the scale of each motion, and the list of members that aren't checked
 
 Three scripts in test/, which need python3, read back every section of the printed reports, and check
 them with separate, plain statics. A bar's removal has no section, so they check its verdict by running
