@@ -60,3 +60,61 @@ Each of these is deliberate, and README.md or NOTES.md says so.
 - Odd numbers and names, decimals that round into another digit, and capacities a hair above the force.
 - Other line ends and encodings, a model given twice or cut short, a report fed back in, links, pipes,
   a full disk, closed streams, and clashing or repeated options.
+
+## 2027-01-08, a second look at the same code
+
+I found no wrong answer and no panic. The bug above is still there, and it isn't confined to arches.
+
+### Bug: a cable roof takes over two minutes, or ten seconds with its lines reversed
+
+This looks like the bug above, so try any cure for that on this too. It's in space, has no bars, and
+is MOVABLE.
+
+**Input.** An oval stadium roof of 224 cables. A ring of 56 joints hangs from the rim, by three cables each.
+
+    awk 'BEGIN { for (i = 0; i < 56; i++) {
+      x = cos(i * atan2(0, -1) / 28); y = sin(i * atan2(0, -1) / 28); j = (i + 1) % 56
+      printf "joint U%d %.3f %.3f 8\njoint V%d %.3f %.3f 0\n", i, 60 * x, 45 * y, i, 60 * x, 45 * y
+      printf "joint I%d %.3f %.3f 3\n", i, 30 * x, 20 * y
+      print "support U" i "\nsupport V" i "\nload I" i, 0, 0, -20
+      print "cable up" i, "U" i, "I" i "\ncable low" i, "V" i, "I" i
+      print "cable ring" i, "I" i, "I" j "\ncable skew" i, "U" j, "I" i
+    } }' > roof.txt
+    tac roof.txt > reversed.txt
+
+**The right answer** is the same verdicts in seconds, since lines may come in any order.
+
+**What it did,** on four cores:
+
+| Option | roof.txt | reversed.txt |
+|-|-|-|
+| `--summary` | 157 s | 10 s |
+| `--peak` | 147 s | 9 s |
+
+Both files gave the same answers. Sorted or shuffled, `--summary` took 9 to 15 s. Size is no guide: the
+same roof with 60 joints in its ring took 14 s, and with 48 it took 36 s.
+
+### For the owner to decide
+1. **"limited by" can leave out a member that's just as critical.** Hang a load of 10 at (0, 0) from
+   cables to (-1, 1) and (2, 2), and give each a capacity of 10. Both carry exactly the same force, but
+   the row says `1.414  right`. Make `right` ten times as strong, and it says `1.414  left`, so that work
+   gained nothing. The cause is the rounding to nine digits that the ticket asked for. NOTES.md mentions
+   it, but README.md says only that any error is on the safe side. Should members that miss their limit
+   by no more than that rounding be named too?
+2. **`--strength` takes nine minutes on a long bridge with two planes of stays.** With a trussed deck in
+   space, and a capacity for every member, it took 14 s at 38 stays and 183 bars, 74 s at 58 and 273,
+   and 521 s at 94 and 435. On that last one, `--summary` took 31 s and `--peak` 6 s. Shuffling the lines
+   of the middle one didn't help. That's far past the size that the ticket asked for, so I don't call it
+   a bug. Do you have bridges that large?
+
+### What I tried
+- About 9,500 random models of 6 to 18 joints, most with loads built from known forces in a few members.
+  Each ran again turned, moved, in other units of length, and with its lines and its members' ends in
+  another order. The verdicts, members' forces, counts of stresses and two-way motions, both tables and
+  exit codes all stayed the same.
+- The bridges of 20 stays and 90 bars, on four sets of supports, with coordinates of 17 digits or with
+  unrelated denominators of up to a million. `--strength` took at most 5 s, and is allowed a minute.
+- Braced frames, scaffolds, space grids, Ferris wheels, and a hook on 100 cables. Some had about 400
+  members, and full reports of up to 79 MB.
+- Malformed numbers, spaces between thousands, names in other scripts, odd file names, non-blocking
+  streams, signals during a run, and one core against four.
