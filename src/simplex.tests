@@ -62,3 +62,17 @@ test "each climb ends with evidence that it's right" (seed: u64) {
     expect constraints.all(constraint => not is_negative(constraint.dot(region.point)))
   }
 }
+
+// The numbers are so large that there are no ties, which may be settled by the order.
+test "the constraints' order doesn't decide which way it climbs" (seed: u64) {
+  var rng = random.new(seed)
+  constraints = List.filled_by(16, _ => {
+    function([1_000_000_000] + List.filled_by(4, _ => rng.below(2_000_000_000) - 1_000_000_000))
+  })
+
+  // A whole face may be at the top, and then the point that's reached shows the way that was taken.
+  objective = Sparse(constraints[0].entries.map(entry => entry.neg()))
+  var forward = Region(constraints, 4), backward = Region(constraints.reversed(), 4)
+  _ = (forward.maximize(objective), backward.maximize(objective))
+  expect forward.point == backward.point
+}
