@@ -137,6 +137,18 @@ pub fn Fraction.floor(self) -> Integer {
   (@numerator.div_rem_floor(@denominator) else panic("a denominator is never zero")).quotient
 }
 
+// The first of the candidates whose measure is the greatest.
+pub fn greatest_by(candidates: [Size], measure: fn(Size) -> Fraction) -> Size? {
+  var greatest: (Size, Fraction)? = none
+  for candidate in candidates {
+    value = measure(candidate)
+    if greatest is some((_, most)) and value.is_at_most(most) { continue }
+    greatest = (candidate, value)
+  }
+
+  greatest.map(((candidate, _)) => candidate)
+}
+
 pub fn common_denominator(numbers: [Fraction]) -> Integer {
   var common = one
   for number in numbers { common = lcm(common, number.denominator) }

@@ -24,3 +24,10 @@ test "a fraction reads back as it was written" (numerator: Int, denominator: Int
   number = Fraction(Integer.from_int(numerator), Integer.from_int(denominator))
   expect Fraction.parse(number.text()) == number
 }
+
+test "the greatest measure is found exactly, and the first wins a tie" {
+  measures = ["-1", "1/3", "0.33333333333333333333", "2/6"].filter_map(text => Fraction.parse(text))
+  expect greatest_by([0, 2, 3, 1], i => measures[i]) == 3
+  expect greatest_by([0], i => measures[i]) == 0
+  expect greatest_by([], i => measures[i]) == none
+}

@@ -1,8 +1,8 @@
 // Looks for forces that hold a case, or for a motion that shows that there are none. Nothing here
 // is trusted, since the outcome module checks the evidence against the original equations.
 import big { Integer }
-import ./fraction { Fraction, common_denominator }
-import ./integers { is_negative, is_positive, one, zero }
+import ./fraction { Fraction, common_denominator, greatest_by }
+import ./integers { is_negative, is_positive, one, total_magnitude, zero }
 import ./restraints { Restraints, find_restraints }
 import ./statics { Forces, Motion }
 import ./tableau { Row, Tableau }
@@ -65,7 +65,7 @@ pub fn find_evidence(take tableau: Tableau) -> Evidence {
 
 // Pivots until a small enough tension in each redundant cable puts every cable in tension. If that
 // can't be done, it returns a row whose motion is free, and is driven by the loads or slackens a
-// cable. It always picks the first cable that will do, which is Bland's rule against cycling.
+// cable.
 pub fn find_obstacle(edit tableau: Tableau) -> Row? {
   for i in tableau.unsolved_rows() {
     if tableau.rows[i].load_work.is_zero() { continue }
@@ -75,13 +75,35 @@ pub fn find_obstacle(edit tableau: Tableau) -> Row? {
   }
 
   cables = tableau.cables()
+  var visited = Set<List<Size>>()
   loop {
-    at = try tableau.cable_rows().first_where(i => not is_taut(tableau.rows[i], cables))
-    entering = cables.first_where(cable => is_negative(tableau.rows[at].work[cable]))
-      else return tableau.rows[at]
+    lacking = tableau.cable_rows().filter(i => not is_taut(tableau.rows[i], cables))
+    first = try lacking.first()
 
-    tableau.pivot(at, entering)
+    // Taking the first cable that will do is Bland's rule, which can't cycle. But it can take
+    // minutes, depending on the order of the model's lines, so it's only used to leave a cycle.
+    is_new = visited.add(tableau.redundant_elements())
+    at = if is_new { most_urgent(tableau, lacking, cables) } else { first }
+    stretched = cables.filter(cable => is_negative(tableau.rows[at].work[cable]))
+    entering = if is_new { tableau.sparsest_element(stretched) } else { stretched.first() }
+    tableau.pivot(at, entering else return tableau.rows[at])
   }
+}
+
+// Cables that the loads would make push come before those that are only slack. Of their rows, this
+// takes one that's an obstacle, or else the one that's furthest from taut for its motion's size.
+fn most_urgent(tableau: Tableau, lacking: [Size], cables: [Size]) -> Size {
+  pushing = lacking.filter(i => is_positive(tableau.rows[i].load_work))
+  urgent = if pushing.is_empty() { lacking } else { pushing[..] }
+  for i in urgent {
+    if not cables.any(cable => is_negative(tableau.rows[i].work[cable])) { return i }
+  }
+
+  greatest_by(urgent, i => {
+    row = tableau.rows[i]
+    shortfall = if pushing.is_empty() { total_work(row, cables) } else { row.load_work }
+    Fraction(shortfall, total_magnitude(row.motion))
+  }) else panic("some row isn't taut")
 }
 
 // Whether the row's own cable carries at least as much as each redundant one, if that's very
@@ -96,7 +118,10 @@ fn is_taut(row: Row, cables: [Size]) -> Bool {
 
 fn total_work(row: Row, elements: [Size]) -> Integer {
   var total = zero
-  for element in elements { total = total.add(row.work[element]) }
+  for element in elements {
+    if not row.work[element].is_zero() { total = total.add(row.work[element]) }
+  }
+
   total
 }
 

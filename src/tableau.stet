@@ -81,6 +81,11 @@ fn Tableau.sparsest_unsolved_row(self, element: Size) -> Size? {
   candidates.min_by(i => @rows[i].work.count(work => not work.is_zero()))
 }
 
+// Solving for the one that's in the fewest rows keeps the tableau sparse, and its numbers small.
+pub fn Tableau.sparsest_element(self, elements: [Size]) -> Size? {
+  elements.min_by(element => @rows.count(row => not row.work[element].is_zero()))
+}
+
 // Solves a row for an element, and eliminates that element from the other rows.
 pub fn Tableau.pivot(edit self, row: Size, element: Size) {
   require not @rows[row].work[element].is_zero()
