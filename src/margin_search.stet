@@ -32,7 +32,7 @@ pub data Best {
 pub fn find_worst(case: Case, relations: Relations, limits: [Limit]) -> Worst {
   terms = terms_of(relations)
   cables = indexes_where(case.roles, role => role is :pull_only)
-  var region = Region(cables.map(cable => terms[cable]), relations.stresses.size)
+  var region = Region(cables.map(cable => terms[cable]), stress_scales(relations))
   var worst_mix = copy region.point, highest = Fraction(zero, one), ceilings = List<Weights>()
   for limit in limits {
     objective = Sparse(terms[limit.member].entries.map(term => term.mul_int(limit.side.sign)))
@@ -83,7 +83,7 @@ pub fn find_best(case: Case, relations: Relations, limits: [Limit]) -> Best {
 
   size = relations.stresses.size + 2
   load = Sparse(unit(1, size))
-  var region = Region(constraints, size - 1)
+  var region = Region(constraints, [relations.base.denominator] + stress_scales(relations))
   if region.maximize(load) is :endless(direction) {
     return Best { forces: mixed(relations, terms, direction[1..]), weights: [] }
   }
@@ -132,6 +132,11 @@ fn weights_for(
 pub fn terms_of(relations: Relations) -> List<Sparse> {
   parts = [relations.base] + relations.stresses.map(stress => stress.forces)
   List.filled_by(relations.base.numerators.size, k => Sparse(parts.map(part => part.numerators[k])))
+}
+
+// For each stress, what it adds to the numerator of its own redundant element.
+pub fn stress_scales(relations: Relations) -> List<Integer> {
+  relations.stresses.map(stress => stress.forces.denominator)
 }
 
 // The mix, scaled so that it balances the loads just once.

@@ -2,7 +2,7 @@
 // since the peak_tension module checks the evidence. Like margin_search, it searches among mixes.
 import ./fraction { Fraction }
 import ./integers { one }
-import ./margin_search { Weights, ceiling_weights, mixed, terms_of }
+import ./margin_search { Weights, ceiling_weights, mixed, stress_scales, terms_of }
 import ./relations { Relations }
 import ./simplex { Region }
 import ./statics { Forces }
@@ -23,7 +23,7 @@ pub fn find_excess(relations: Relations, allowances: [Allowance]) -> Excess {
 
   terms = terms_of(relations)
   cables = allowances.map(allowance => allowance.cable)
-  var region = Region(cables.map(cable => terms[cable]), relations.stresses.size)
+  var region = Region(cables.map(cable => terms[cable]), stress_scales(relations))
   var ceilings = List<Ceiling>()
   for Allowance { cable, squared_q } in allowances {
     climb = region.maximize(terms[cable])

@@ -3,14 +3,19 @@
 // A point is a vector whose first entry is the denominator of the others, and a direction has 0
 // there. So a linear function, with its constant first, is just a dot product.
 import big { Integer }
-import ./fraction { Fraction, common_denominator }
-import ./integers { divide_exactly, gcd, is_negative, is_positive, one, zero }
+import ./fraction { Fraction, common_denominator, greatest_by }
+import ./integers { divide_exactly, gcd, is_negative, is_positive, one, total_magnitude, zero }
 import ./vectors { Sparse }
 
 pub type Vector = List<Integer>
 
 // The points at which no constraint is negative, with one of them to search from.
-pub type Region { constraints: List<Sparse>, pub readonly point: Vector, edges: List<Edge> }
+pub type Region {
+  constraints: List<Sparse>,
+  scales: List<Integer>,  // What 1 in each variable is worth, in units that they all share.
+  pub readonly point: Vector,
+  edges: List<Edge>,
+}
 
 // A way to leave the point. If it `loosens` a constraint, that's zero at the point, grows along
 // this edge and stays zero along the others. If not, the edge can be followed either way.
@@ -25,10 +30,12 @@ pub type Climb =
 pub data Multipliers { objective: Integer, constraints: List<Integer> }
 
 // It starts at the origin, which has to meet the constraints.
-pub fn Region.new(take constraints: List<Sparse>, variable_count: Size) -> Region {
-  size = variable_count + 1
-  edges = List.filled_by(variable_count, i => Edge { direction: unit(i + 1, size), loosens: none })
-  Region { constraints, point: unit(0, size), edges }
+pub fn Region.new(take constraints: List<Sparse>, take scales: List<Integer>) -> Region {
+  require scales.all(scale => is_positive(scale))
+
+  size = scales.size + 1
+  edges = List.filled_by(scales.size, i => Edge { direction: unit(i + 1, size), loosens: none })
+  Region { constraints, scales, point: unit(0, size), edges }
 }
 
 pub fn unit(index: Size, size: Size) -> Vector {
@@ -44,9 +51,12 @@ pub fn Region.keep_level(edit self, objective: Sparse) {
 
 // Moves the point to where the objective is highest, if there's such a place.
 pub fn Region.maximize(edit self, objective: Sparse) -> Climb {
+  var visited = Set<List<Size>>()
   loop {
     gains = @edges.map(edge => objective.dot(edge.direction))
-    rising = @rising_edge(gains) else return :top(@multipliers(gains))
+    is_new = visited.add(@edges.filter_map(edge => edge.loosens).sorted())
+    chosen = if is_new { @steepest_edge(gains) } else { @first_edge(gains) }
+    rising = chosen else return :top(@multipliers(gains))
     if is_negative(gains[rising]) { @edges[rising].reverse() }
     blocker =
       @first_blocker(@edges[rising].direction) else return :endless(@edges[rising].direction)
@@ -54,16 +64,27 @@ pub fn Region.maximize(edit self, objective: Sparse) -> Climb {
   }
 }
 
-// This and `first_blocker` pick the first constraint that will do, which is Bland's rule against
-// cycling.
-fn Region.rising_edge(self, gains: [Integer]) -> Size? {
-  rising = List.filled_by(gains.size, i => i).filter(i => if @edges[i].loosens is none {
+// The rising edge that gains the most for its length.
+fn Region.steepest_edge(self, gains: [Integer]) -> Size? {
+  greatest_by(@rising_edges(gains), i => {
+    steps = List.filled_by(@scales.size, j => @edges[i].direction[j + 1].mul(@scales[j]))
+    Fraction(gains[i].abs(), total_magnitude(steps))
+  })
+}
+
+// This and `first_blocker` pick the first constraint that will do, which is Bland's rule. It can't
+// cycle, but its time depends on the constraints' order, so it's only used to leave a cycle.
+fn Region.first_edge(self, gains: [Integer]) -> Size? {
+  @rising_edges(gains)
+    .min_by(i => if @edges[i].loosens is some(constraint) { constraint } else { -1 })
+}
+
+fn Region.rising_edges(self, gains: [Integer]) -> List<Size> {
+  List<Size>.filled_by(gains.size, i => i).filter(i => if @edges[i].loosens is none {
     not gains[i].is_zero()
   } else {
     is_positive(gains[i])
   })
-
-  rising.min_by(i => if @edges[i].loosens is some(constraint) { constraint } else { -1 })
 }
 
 // The constraint that reaches zero soonest in this direction.

@@ -5,7 +5,7 @@ fn function(entries: [Int]) -> Sparse { Sparse(numbers(entries)) }
 
 // 0 <= x <= 4, y >= 0 and x + 2y <= 5.
 fn trapezoid() -> Region {
-  Region([[0, 1, 0], [4, -1, 0], [0, 0, 1], [5, -1, -2]].map(row => function(row)), 2)
+  Region([[0, 1, 0], [4, -1, 0], [0, 0, 1], [5, -1, -2]].map(row => function(row)), [one, one])
 }
 
 test "the top is a corner, with multipliers for the constraints that meet there" {
@@ -24,7 +24,7 @@ test "a level that's kept limits the next objective" {
 }
 
 test "a variable may fall without end" {
-  var region = Region([function([1, -1])], 1)
+  var region = Region([function([1, -1])], [one])
   expect region.maximize(function([0, -1])) == :endless(numbers([0, -1]))
 }
 
@@ -37,7 +37,8 @@ test "each climb ends with evidence that it's right" (seed: u64) {
   var rng = random.new(seed)
   variable_count = rng.below(6)
   constraints = List.filled_by(rng.below(14), _ => random_function(edit rng, variable_count))
-  var region = Region(constraints, variable_count)
+  scales = numbers(List.filled_by(variable_count, _ => 1 + rng.below(9)))
+  var region = Region(constraints, scales)
   for _ in 0..5 {
     objective = random_function(edit rng, variable_count)
     match region.maximize(objective) {
@@ -72,7 +73,8 @@ test "the constraints' order doesn't decide which way it climbs" (seed: u64) {
 
   // A whole face may be at the top, and then the point that's reached shows the way that was taken.
   objective = Sparse(constraints[0].entries.map(entry => entry.neg()))
-  var forward = Region(constraints, 4), backward = Region(constraints.reversed(), 4)
+  scales = List.filled(4, one)
+  var forward = Region(constraints, scales), backward = Region(constraints.reversed(), scales)
   _ = (forward.maximize(objective), backward.maximize(objective))
   expect forward.point == backward.point
 }
