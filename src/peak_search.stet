@@ -24,8 +24,9 @@ pub fn find_excess(relations: Relations, allowances: [Allowance]) -> Excess {
   terms = terms_of(relations)
   cables = allowances.map(allowance => allowance.cable)
   var region = Region(cables.map(cable => terms[cable]), stress_scales(relations))
-  var ceilings = List<Ceiling>()
-  for Allowance { cable, squared_q } in allowances {
+  var ceilings = List<Ceiling?>.filled(allowances.size, none)
+  for i in likeliest_first(relations.base, allowances) {
+    Allowance { cable, squared_q } = allowances[i]
     climb = region.maximize(terms[cable])
     denominator = relations.base.denominator.mul(region.point[0])
     match climb {
@@ -36,16 +37,28 @@ pub fn find_excess(relations: Relations, allowances: [Allowance]) -> Excess {
         }
 
         weights = ceiling_weights(cable, :pull, cables, multipliers, terms.size)
-        ceilings.push(Ceiling { q, weights })
+        ceilings[i] = Ceiling { q, weights }
       }
       :endless(direction) => {
         // Each step adds at least 1 to q's numerator, so these take q itself past the square.
         steps = squared_q.floor().add(one).mul(denominator)
-        far = List.filled_by(direction.size, i => region.point[i].add(direction[i].mul(steps)))
+        far = List.filled_by(direction.size, j => region.point[j].add(direction[j].mul(steps)))
         return :found(mixed(relations, terms, far))
       }
     }
   }
 
-  :impossible(ceilings)
+  :impossible(ceilings.map(ceiling => ceiling else panic("each cable was tried")))
+}
+
+// One excess is enough, so it starts with the cables that already use most of their allowances.
+fn likeliest_first(base: Forces, allowances: [Allowance]) -> List<Size> {
+  shares = allowances.map(allowance => {
+    q = base.at(allowance.cable)
+    if allowance.squared_q.is_zero() { q } else { q.mul(q).div(allowance.squared_q) }
+  })
+
+  var order = List<Size>.filled_by(shares.size, i => i)
+  order.sort_with((a, b) => not shares[a].is_at_most(shares[b]))
+  order
 }
