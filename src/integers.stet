@@ -24,9 +24,6 @@ pub fn sum(numbers: [Integer]) -> Integer {
   total
 }
 
-// The sum of the absolute values, which measures a vector without a square root.
-pub fn total_magnitude(numbers: [Integer]) -> Integer { sum(numbers.map(number => number.abs())) }
-
 // The greatest common divisor, which is never negative.
 pub fn gcd(a: Integer, b: Integer) -> Integer { a.magnitude.gcd(b.magnitude).to_integer() }
 

@@ -2,7 +2,7 @@
 // is trusted, since the outcome module checks the evidence against the original equations.
 import big { Integer }
 import ./fraction { Fraction, common_denominator, greatest_by }
-import ./integers { is_negative, is_positive, one, total_magnitude, zero }
+import ./integers { is_negative, is_positive, one, sum, zero }
 import ./restraints { Restraints, find_restraints }
 import ./statics { Forces, Motion }
 import ./tableau { Row, Tableau }
@@ -102,7 +102,7 @@ fn most_urgent(tableau: Tableau, lacking: [Size], cables: [Size]) -> Size {
   greatest_by(urgent, i => {
     row = tableau.rows[i]
     shortfall = if pushing.is_empty() { total_work(row, cables) } else { row.load_work }
-    Fraction(shortfall, total_magnitude(row.motion))
+    Fraction(shortfall, sum(row.motion.map(displacement => displacement.abs())))
   }) else panic("some row isn't taut")
 }
 

@@ -4,7 +4,7 @@
 // there. So a linear function, with its constant first, is just a dot product.
 import big { Integer }
 import ./fraction { Fraction, common_denominator, greatest_by }
-import ./integers { divide_exactly, gcd, is_negative, is_positive, one, total_magnitude, zero }
+import ./integers { divide_exactly, gcd, is_negative, is_positive, one, zero }
 import ./vectors { Sparse }
 
 pub type Vector = List<Integer>
@@ -67,8 +67,12 @@ pub fn Region.maximize(edit self, objective: Sparse) -> Climb {
 // The rising edge that gains the most for its length.
 fn Region.steepest_edge(self, gains: [Integer]) -> Size? {
   greatest_by(@rising_edges(gains), i => {
-    steps = List.filled_by(@scales.size, j => @edges[i].direction[j + 1].mul(@scales[j]))
-    Fraction(gains[i].abs(), total_magnitude(steps))
+    var length = zero
+    for j, step in @edges[i].direction[1..] {
+      if not step.is_zero() { length = length.add(step.abs().mul(@scales[j])) }
+    }
+
+    Fraction(gains[i].abs(), length)
   })
 }
 
