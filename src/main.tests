@@ -249,6 +249,126 @@ test "a movable structure exits with 1, though it's within its capacities" with 
   expect_strength(model, 1, expected)
 }
 
+test "cables with the same force and capacity are both named, whatever their lengths"
+    with scenarios {
+  model = """
+    joint L -1 1
+    joint R 2 2
+    joint W 0 0
+    support L
+    support R
+    load W 0 -10
+    cable left L W
+    cable right R W
+    capacity left 10
+    capacity right 10
+    """
+  expected = """
+    == Strength ==
+
+      case           verdict  strength  sure   at best  limited by
+      whole          STANDS   WITHIN    1.414  1.414    left, right
+      without left   FALLS
+      without right  FALLS
+
+    """
+  expect_strength(model, 0, expected)
+}
+
+test "so are three rafter bars that are pushed alike" with scenarios {
+  model = """
+    joint A 0 0
+    joint M 2 1
+    joint T 6 3
+    joint B 12 0
+    joint C 6 0
+    support A
+    support B y
+    bar lower A M
+    bar upper M T
+    bar rafter T B
+    bar web M C
+    bar post T C
+    bar tie1 A C
+    bar tie2 C B
+    load T 0 -20
+    capacity lower 60 30
+    capacity upper 60 30
+    capacity rafter 60 30
+    capacity web 10 10
+    capacity post 10 10
+    capacity tie1 50 10
+    capacity tie2 50 10
+    """
+  expected = """
+    == Strength ==
+
+      case   verdict  strength  sure   at best  limited by
+      whole  STANDS   WITHIN    1.341  1.341    lower, upper, rafter
+
+    """
+  expect_strength(model, 0, expected)
+}
+
+test "a member is only named if it's near its limit however the load is shared" with scenarios {
+  model = """
+    joint L -1 1
+    joint R 2 2
+    joint W 0 0
+    support L
+    support R
+    load W 0 -10
+    cable left L W
+    cable one R W
+    cable two R W
+    capacity left 10
+    capacity one 4
+    capacity two 6.000005
+    """
+  expected = """
+    == Strength ==
+
+      case          verdict  strength    sure   at best  limited by
+      whole         STANDS   DEPENDS     0.565  1.414    left, two
+      without left  FALLS
+      without one   STANDS   OVERLOADED  0.848  0.848    two
+      without two   STANDS   OVERLOADED  0.565  0.565    one
+
+    """
+  expect_strength(model, 1, expected)
+}
+
+test "exactly 0.999999 of a limit counts, and any less doesn't" with scenarios {
+  model = """
+    joint top 0 0
+    joint a 0 -1
+    joint b 0 -3
+    joint w 0 -6
+    support top
+    support a x
+    support b x
+    support w x
+    cable first top a
+    cable second a b
+    cable third b w
+    load w 0 -500000
+    capacity first 1000000
+    capacity second 999999
+    capacity third 1000000.1
+    """
+  expected = """
+    == Strength ==
+
+      case            verdict  strength  sure   at best  limited by
+      whole           STANDS   WITHIN    1.999  1.999    first, second
+      without first   FALLS
+      without second  FALLS
+      without third   FALLS
+
+    """
+  expect_strength(model, 0, expected)
+}
+
 test "the summary doesn't look at capacities" with scenarios {
   expected = """
     == Summary ==
@@ -454,6 +574,33 @@ test "a peak that depends on stiffness has no value, and names no cable" with sc
 
     """
   expect_peaks("{three_cables}\ncable spare D C", 0, expected)
+}
+
+test "an undetermined peak names no cable, even one that always works hardest" with scenarios {
+  model = """
+    joint T 0 4
+    joint W 0 0
+    joint L -3 -4
+    joint R 3 -4
+    support T
+    support L
+    support R
+    support W x
+    cable top T W
+    cable left L W
+    cable right R W
+    load W 0 -10
+    """
+  expected = """
+    == Peak tension ==
+
+      case           verdict  tension       in
+      without top    FALLS
+      without left   STANDS   undetermined
+      without right  STANDS   undetermined
+
+    """
+  expect_peaks(model, 0, expected)
 }
 
 test "a peak that no undetermined cable could pass has its value" with scenarios {
