@@ -33,6 +33,12 @@ pub spec fn Limit.is_reached(self, forces: AnyForces, factor: Ratio) -> Bool {
   factor.inverse().is_at_most(@usage_by(forces))
 }
 
+// Times the factor, the forces use at least 0.999999 of the limit.
+pub spec fn Limit.is_nearly_reached(self, forces: AnyForces, factor: Ratio) -> Bool {
+  share = Ratio { numerator: 999_999, denominator: 1_000_000 }
+  share.times(factor.inverse()).is_at_most(@usage_by(forces))
+}
+
 pub spec fn is_at_a_limit(limits: [Limit], forces: AnyForces, factor: Ratio, member: Int) -> Bool {
   any limit in limits { limit.member == member and limit.is_reached(forces, factor) }
 }

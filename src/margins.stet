@@ -3,7 +3,7 @@
 import ./best_factor { confirm_best }
 import ./equations { AnyForces }
 import ./fraction { Fraction, Ratio }
-import ./limits { Limit, are_kept, is_at_a_limit }
+import ./limits { Limit, are_kept }
 import ./margin_search { find_best, find_worst }
 import ./relations { Relations }
 import ./statics { Case }
@@ -39,11 +39,17 @@ pub spec fn can_be_within(case: Case, limits: [Limit], factor: Ratio) -> Bool {
   any forces: AnyForces { case.is_held_by(forces) and are_kept(limits, forces, factor) }
 }
 
-// In all such forces, the member is at a limit.
+// In all such forces, the member carries at least 0.999999 of one of its limits.
 pub spec fn is_limiting(case: Case, limits: [Limit], factor: Ratio, member: Int) -> Bool {
+  any limit in limits {
+    limit.member == member and is_always_near(case, limits, factor, limit)
+  }
+}
+
+pub spec fn is_always_near(case: Case, limits: [Limit], factor: Ratio, limit: Limit) -> Bool {
   every forces: AnyForces {
     if case.is_held_by(forces) and are_kept(limits, forces, factor) {
-      is_at_a_limit(limits, forces, factor, member)
+      limit.is_nearly_reached(forces, factor)
     }
   }
 }

@@ -112,6 +112,29 @@ test "a member isn't named if the best factor can also be had with it below its 
   expect rate("{twins} 3").at_best() == limited("1", [0, 1, 2])
 }
 
+test "members with the same force and capacity are named together, whatever their lengths" (
+  across: u8,
+  up: u8,
+  longer: u8,
+  capacity: u16,
+) {
+  (x, y, times) = (Int(across) + 1, Int(up) + 1, Int(longer) + 1)
+  (kind, load, push) = each(("cable", -10, ""), ("bar", 10, "{Int(capacity) + 1}/7"))
+  model = """
+    joint A -{x} {y}
+    joint B {x * times}/3 {y * times}/3
+    joint C 0 0
+    {kind} left A C
+    {kind} right B C
+    support A
+    support B
+    load C 0 {load}
+    capacity left {Int(capacity) + 1} {push}
+    capacity right {Int(capacity) + 1} {push}
+    """
+  expect rate(model).at_best().limited_by == [0, 1]
+}
+
 test "a cable can't push to relieve another member" {
   // If the side cables were bars, they could take the uplift by pushing.
   lifted = "{propped}\nload C 0 16\ncapacity middle 100 4"

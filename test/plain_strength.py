@@ -111,7 +111,8 @@ def plain_margins(model):
         return [strength, sure_text, "unlimited"]
 
     at_best = Region([{"factor": 1, None: -best}, *balance, *within], free)
-    named = [name.split()[1] for name, sign, q in limits if at_best.greatest({name: -sign}) == -q]
+    least_shares = [(name, -at_best.greatest({name: -sign}) / q) for name, sign, q in limits]
+    named = [name.split()[1] for name, share in least_shares if share >= Fraction("0.999999")]
     return [strength, sure_text, factor_text(best), ", ".join(named)]
 
 

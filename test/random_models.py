@@ -61,3 +61,18 @@ def random_hanger(rng):
         lines += [f"joint T{i} {3 * (joint + rng.randint(-1, 1))} 4", f"support T{i}"]
         lines.append(f"cable stay{i} T{i} D{joint}")
     return Model("\n".join(lines))
+
+
+def random_chain(rng):
+    """Links in a straight line all carry the load, each in one member or shared among a few."""
+    (dx, dy), load = rng.choice([(0, 1), (3, 4), (1, 1), (1, 2)]), rng.choice([1, 1, -1])
+    lines, distance = ["joint J0 0 0", "support J0"], 0
+    count = rng.randint(2, 4)
+    for i in range(1, count + 1):
+        distance += rng.randint(1, 7)
+        lines.append(f"joint J{i} {dx * distance} {dy * distance}")
+        for twin in range(rng.randint(1, 3)):
+            kind = "bar" if load < 0 and twin == 0 else rng.choice(["bar", "cable", "cable"])
+            lines.append(f"{kind} m{i}-{twin} J{i - 1} J{i}")
+    lines.append(f"load J{count} {dx * load} {dy * load}")
+    return Model("\n".join(lines))

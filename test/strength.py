@@ -6,15 +6,21 @@ from collections import Counter
 
 from plain_statics import Model, is_cable
 from plain_strength import plain_margins, read_strength
-from random_models import random_frame, random_hanger, random_model
+from random_models import random_chain, random_frame, random_hanger, random_model
 
 
-def with_capacities(model, rng):
+ROUND_FORCES = ["1", "2", "2", "5/2", "5", "10"]
+
+# Members with these often miss their limits by about a millionth, or by exactly that.
+CLOSE_FORCES = ["0.999999", "0.9999995", "1", "1", "1.0000005", "1.000002", "2", "2.000001"]
+
+
+def with_capacities(model, rng, choices):
     chance = rng.choice([0.3, 0.8, 1])
     members = [member for member in model.members() if rng.random() < chance] or model.members()
     lines = model.text.splitlines()
     for member in members:
-        forces = rng.choices(["1", "2", "2", "5/2", "5", "10"], k=1 if is_cable(member) else 2)
+        forces = rng.choices(choices, k=1 if is_cable(member) else 2)
         lines.append(f"capacity {member.split()[1]} {' '.join(forces)}")
     rng.shuffle(lines)
     return Model("\n".join(lines))
@@ -22,10 +28,16 @@ def with_capacities(model, rng):
 
 count = int(sys.argv[1]) if sys.argv[1:] else 120
 seen = Counter()
-for make_model, share in [(random_model, 1), (random_hanger, 2), (random_frame, 10)]:
+for make_model, share, choices in [
+    (random_model, 1, ROUND_FORCES),
+    (random_hanger, 2, ROUND_FORCES),
+    (random_frame, 10, ROUND_FORCES),
+    (random_hanger, 2, CLOSE_FORCES),
+    (random_chain, 1, CLOSE_FORCES),
+]:
     for seed in range(count // share):
         rng = random.Random(seed)
-        model = with_capacities(make_model(rng), rng)
+        model = with_capacities(make_model(rng), rng, choices)
         if not model.members():
             continue
         try:
