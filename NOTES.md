@@ -1,10 +1,7 @@
 # Notes
 
 ## Open questions
-1. What should `--peak` show when the largest tension depends on stiffness? The ticket doesn't say, and
-   it will be so in most rows of a structure with spare stays. By rule 3, the row says `undetermined`
-   and ends there. It could also give the range that equilibrium allows, or the cables that might work
-   hardest, but neither was asked for.
+None.
 
 ## Rules that must always hold
 1. In every solution that I'm shown, the forces at each joint balance exactly. Where it has relations,
@@ -29,6 +26,10 @@
 15. Each row of the peak table is about its own case, and never names the cable that's out.
 16. A peak tension is only given a value if it's the largest in all forces that hold the case, and it's
     only labeled undetermined if it differs between two of them.
+17. The order of my lines changes no verdict, determined force, margin or peak, nor which members a
+    table names.
+18. "limited by" names just the members that carry at least 0.999999 of one of their limits, in all
+    forces that hold the case, within every limit, at the exact best factor.
 
 ## Other rules
 - A case whose loads balance but which can move is MOVABLE, and is never called standing. That includes
@@ -55,7 +56,7 @@
   length, a repeated support and a model with no joints are refused.
 - A capacity for a bar's push is written as a number above zero, like the one for its pull.
 - Strength is judged by the limits on q alone. So where a limit was rounded down, a force that's a hair
-  under its capacity may be over its limit, and rounding may decide which members "limited by" names.
+  under its capacity may be over its limit.
 - A cable that carries nothing isn't at a capacity, so "limited by" never names a slack one.
 - A peak tension has a value even if some cables are undetermined, so long as none of those could ever
   carry more. One that could at most equal it isn't named under "in", since it needn't carry that much.

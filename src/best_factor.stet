@@ -3,10 +3,10 @@ import ./equations { AnyForces }
 import ./fraction { Fraction, Ratio }
 import ./integers { is_positive }
 import ./limits { Limit, are_kept, highest_usage, is_at_a_limit }
-import ./margin_search { Best }
-import ./margins { AtBest, is_limiting }
+import ./margin_search { Best, Relief, Weights }
+import ./margins { AtBest, is_always_near, is_limiting }
 import ./relations { Relations, has_sum, is_fixed_sum }
-import ./statics { Case }
+import ./statics { Case, Forces }
 import ./vectors { dot, entry, indexes_where, values, weighted_sum }
 
 // The largest factor at which some forces that hold the case are within the limits.
@@ -19,7 +19,14 @@ pub fn confirm_best(case: Case, relations: Relations, limits: [Limit], best: Bes
   if usage.is_zero() { return AtBest { factor: :unlimited, limited_by: [] } }
 
   largest = usage.inverse()
-  is_at_limit = List.filled_by(case.roles.size, k => confirm_weight(case, limits, best, largest, k))
+  for k in 0..case.roles.size {
+    invariant every done in 0..k {
+      is_fully_used(case, limits, values(best.weights), best.forces.value(), largest.value(), done)
+    }
+
+    confirm_weight(case, limits, best.weights, best.forces, largest, k)
+  }
+
   sum = relations.confirm_fixed_sum(case, best.weights)
   if not sum.is_positive() { panic("the weighted sum grows with the loads") }
 
@@ -35,13 +42,84 @@ pub fn confirm_best(case: Case, relations: Relations, limits: [Limit], best: Bes
     nothing_is_better(case, limits, weights, sum.value(), forces, largest.value(), other, factor)
   }
 
-  prove every k in 0..case.roles.size {
-    is_at_limit[k] == is_limiting(case, limits, largest.value(), k)
+  prove every limit in limits {
+    if limit.member < case.roles.size
+        and limit.is_reached(forces, largest.value())
+        and limit.is_nearly_reached(forces, largest.value()) {
+      is_always_near(case, limits, largest.value(), limit)
+    }
   } by {
-    stays_at_limit(case, limits, weights, sum.value(), forces, largest.value(), k)
+    prove is_at_a_limit(limits, forces, largest.value(), limit.member)
+    prove limit.side.sign * entry(weights, limit.member) > 0
+    stays_near_limit(case, limits, weights, sum.value(), forces, largest.value(), limit)
   }
 
-  AtBest { factor: :up_to(largest), limited_by: indexes_where(is_at_limit, each => each) }
+  var is_named = List.filled(case.roles.size, false)
+  for i, limit in limits {
+    invariant is_named.size == case.roles.size
+    invariant every k, named in is_named {
+      named == any done in limits[..i] {
+        done.member == k and is_always_near(case, limits, largest.value(), done)
+      }
+    }
+
+    if not limit.check_nearly_reached(best.forces, largest) { continue }
+    if limit.check_reached(best.forces, largest)
+        or confirm_relief(case, relations, limits, largest, limit, best.reliefs[i]) {
+      is_named[limit.member] = true
+    }
+  }
+
+  prove every k, named in is_named { named == is_limiting(case, limits, largest.value(), k) }
+  AtBest { factor: :up_to(largest), limited_by: indexes_where(is_named, named => named) }
+}
+
+// Returns whether the limit is nearly reached even in the forces that use the least of it.
+fn confirm_relief(
+  case: Case,
+  relations: Relations,
+  limits: [Limit],
+  factor: Fraction,
+  limit: Limit,
+  relief: Relief?,
+) -> Bool {
+  require factor.is_positive()
+  proved require relations.is_true_of(case)
+  claim result == is_always_near(case, limits, factor.value(), limit)
+
+  Relief { forces, weights } = relief else panic("a limit that's only nearly reached has a relief")
+  if not case.check_held_by(forces)
+      or not highest_usage(limits, forces).is_at_most(factor.inverse()) {
+    panic("a relief's forces hold the case, within the limits")
+  }
+
+  if not limit.check_nearly_reached(forces, factor) { return false }
+  if not is_positive(weights[limit.member].mul_int(limit.side.sign)) {
+    panic("a relief's own member has a weight toward its limit")
+  }
+
+  for k in 0..case.roles.size {
+    invariant every done in 0..k {
+      done == limit.member
+        or adds_its_most(case, limits, values(weights), forces.value(), factor.value(), done)
+    }
+
+    if k != limit.member and not weights[k].is_zero() {
+      confirm_weight(case, limits, weights, forces, factor, k)
+    }
+  }
+
+  sum = relations.confirm_fixed_sum(case, weights)
+  proof stays_near_limit(
+    case,
+    limits,
+    values(weights),
+    sum.value(),
+    forces.value(),
+    factor.value(),
+    limit,
+  )
+  true
 }
 
 // An element can only add more to the weighted sum by passing a limit, or by pushing if it's a
@@ -69,30 +147,34 @@ spec fn is_fully_used(
   }
 }
 
-// Returns whether the element is at a limit.
+// The same, but an element that has no weight may be at a limit too.
+spec fn adds_its_most(
+  case: Case,
+  limits: [Limit],
+  weights: [Int],
+  forces: AnyForces,
+  factor: Ratio,
+  element: Int,
+) -> Bool {
+  entry(weights, element) == 0 or is_fully_used(case, limits, weights, forces, factor, element)
+}
+
 fn confirm_weight(
   case: Case,
   limits: [Limit],
-  best: Best,
+  weights: Weights,
+  forces: Forces,
   factor: Fraction,
   element: Size,
-) -> Bool {
+) {
   require factor.is_positive()
-  proved require best.forces.denominator.value() > 0
-  claim result == is_at_a_limit(limits, best.forces.value(), factor.value(), element)
-  claim is_fully_used(
-    case,
-    limits,
-    values(best.weights),
-    best.forces.value(),
-    factor.value(),
-    element,
-  )
+  proved require forces.denominator.value() > 0
+  claim is_fully_used(case, limits, values(weights), forces.value(), factor.value(), element)
 
-  weight = best.weights[element]
+  weight = weights[element]
   var is_at_limit = false
   for limit in limits {
-    if limit.member != element or not limit.check_reached(best.forces, factor) { continue }
+    if limit.member != element or not limit.check_reached(forces, factor) { continue }
     if not is_positive(weight.mul_int(limit.side.sign)) {
       panic("a member that's at a limit has a weight toward it")
     }
@@ -100,13 +182,11 @@ fn confirm_weight(
     is_at_limit = true
   }
 
-  if is_at_limit or weight.is_zero() { return is_at_limit }
-  is_slack = case.roles[element] is :pull_only and best.forces.numerators[element].is_zero()
+  if is_at_limit or weight.is_zero() { return }
+  is_slack = case.roles[element] is :pull_only and forces.numerators[element].is_zero()
   if not is_slack or is_positive(weight) {
     panic("the other weights are negative, and on cables that carry nothing")
   }
-
-  false
 }
 
 // The numerators of `a` times its factor, less those of `b` times its own.
@@ -136,11 +216,6 @@ proof fn nothing_is_better(
   require every k in 0..weights.size { is_fully_used(case, limits, weights, best, largest, k) }
   require case.is_held_by(other), factor.is_positive(), are_kept(limits, other, factor)
   claim factor.is_at_most(largest)
-  claim every k in 0..weights.size {
-    entry(weights, k) * entry(excess(best, largest, other, factor), k) >= 0
-  }
-
-  claim if factor == largest { dot(weights, excess(best, largest, other, factor)) == 0 }
 
   difference = excess(best, largest, other, factor)
   prove every k in 0..weights.size { entry(weights, k) * entry(difference, k) >= 0 } by {
@@ -182,8 +257,6 @@ proof fn excess_at_limit(
 ) {
   require a.denominator > 0, b.denominator > 0, a_factor.is_positive(), b_factor.is_positive()
   require limit.is_reached(a, a_factor)
-  claim limit.side.sign * entry(excess(a, a_factor, b, b_factor), limit.member) > 0
-    or limit.is_reached(b, b_factor)
   claim if limit.usage_by(b).is_at_most(b_factor.inverse()) {
     limit.side.sign * entry(excess(a, a_factor, b, b_factor), limit.member) >= 0
   }
@@ -201,7 +274,6 @@ proof fn excess_at_limit(
 
 proof fn sign_of_difference(difference: Int, scale: Int, a: Int, x: Int, b: Int, y: Int) {
   require difference * scale == a * x - b * y, scale > 0, x > 0, y > 0, a >= 0
-  claim if b < 0 { difference > 0 }
   claim if b <= 0 { difference >= 0 }
 }
 
@@ -213,9 +285,12 @@ proof fn sum_of_excess(
   b: AnyForces,
   b_factor: Ratio,
 ) {
-  require has_sum(weights, a, sum), has_sum(weights, b, sum), sum.is_positive()
+  require has_sum(weights, a, sum), has_sum(weights, b, sum), sum.denominator > 0
   require a.denominator > 0, b.denominator > 0
-  claim (dot(weights, excess(a, a_factor, b, b_factor)) >= 0) == b_factor.is_at_most(a_factor)
+  claim if sum.is_positive() {
+    (dot(weights, excess(a, a_factor, b, b_factor)) >= 0) == b_factor.is_at_most(a_factor)
+  }
+
   claim if a_factor == b_factor { dot(weights, excess(a, a_factor, b, b_factor)) == 0 }
 
   vectors.dot_is_linear(
@@ -231,33 +306,58 @@ proof fn sum_of_excess(
   prove dot(weights, excess(a, a_factor, b, b_factor)) * sum.denominator == scale * gap
 }
 
-// At the same factor, the weighted sums are equal, so no element can add less either.
-proof fn stays_at_limit(
+// At the same factor, the weighted sums are equal. No other element can add more than it does in
+// these forces, so the limit's own member can't add less.
+proof fn stays_near_limit(
   case: Case,
   limits: [Limit],
   weights: [Int],
   sum: Ratio,
-  best: AnyForces,
-  largest: Ratio,
-  element: Int,
+  least: AnyForces,
+  factor: Ratio,
+  limit: Limit,
 ) {
-  require weights.size == case.roles.size, is_fixed_sum(case, weights, sum), sum.is_positive()
-  require case.is_held_by(best), largest.is_positive(), are_kept(limits, best, largest)
-  require every k in 0..weights.size { is_fully_used(case, limits, weights, best, largest, k) }
-  require 0 <= element < weights.size
-  claim is_at_a_limit(limits, best, largest, element) == is_limiting(case, limits, largest, element)
+  require is_fixed_sum(case, weights, sum), case.is_held_by(least), factor.is_positive()
+  require limit.side.sign * entry(weights, limit.member) > 0, limit.is_nearly_reached(least, factor)
+  require every k in 0..weights.size {
+    k == limit.member or adds_its_most(case, limits, weights, least, factor, k)
+  }
 
-  if limits.first_where(each => each.member == element and each.is_reached(best, largest))
-      is some(limit) {
-    prove limit.side.sign * entry(weights, element) > 0
-    prove every other: AnyForces {
-      if case.is_held_by(other) and are_kept(limits, other, largest) {
-        limit.is_reached(other, largest)
+  claim is_always_near(case, limits, factor, limit)
+
+  prove every other: AnyForces {
+    if case.is_held_by(other) and are_kept(limits, other, factor) {
+      limit.is_nearly_reached(other, factor)
+    }
+  } by {
+    difference = excess(least, factor, other, factor)
+    prove every k in 0..weights.size {
+      if k != limit.member and entry(weights, k) != 0 {
+        entry(weights, k) * entry(difference, k) >= 0
       }
     } by {
-      nothing_is_better(case, limits, weights, sum, best, largest, other, largest)
-      vectors.term_is_at_most_dot(weights, excess(best, largest, other, largest), element)
-      excess_at_limit(limit, best, largest, other, largest)
+      element_adds_no_more(case, limits, weights, least, factor, other, factor, k)
     }
+
+    sum_of_excess(weights, sum, least, factor, other, factor)
+    vectors.term_is_at_most_dot(weights, difference, limit.member)
+    prove limit.side.sign * entry(difference, limit.member) <= 0
+    more_is_still_near(limit, least, other, factor)
   }
+}
+
+proof fn more_is_still_near(limit: Limit, a: AnyForces, b: AnyForces, factor: Ratio) {
+  require a.denominator > 0, b.denominator > 0, factor.is_positive()
+  require limit.side.sign * entry(excess(a, factor, b, factor), limit.member) <= 0
+  require limit.is_nearly_reached(a, factor)
+  claim limit.is_nearly_reached(b, factor)
+
+  carried_a = limit.side.sign * entry(a.numerators, limit.member)
+  carried_b = limit.side.sign * entry(b.numerators, limit.member)
+  more = carried_a * b.denominator - carried_b * a.denominator
+  scale = factor.numerator * factor.denominator
+  prove limit.side.sign * entry(excess(a, factor, b, factor), limit.member) == scale * more
+  prove more <= 0
+  prove more * (limit.q.numerator.value() * limit.q.denominator.value()) <= 0
+  prove limit.usage_by(a).is_at_most(limit.usage_by(b))
 }

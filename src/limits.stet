@@ -51,6 +51,20 @@ pub fn Limit.check_reached(self, forces: Forces, factor: Fraction) -> Bool {
   factor.inverse().is_at_most(@usage(forces))
 }
 
+pub fn Limit.check_nearly_reached(self, forces: Forces, factor: Fraction) -> Bool {
+  require factor.is_positive()
+  proved require forces.denominator.value() > 0
+  claim result == @is_nearly_reached(forces.value(), factor.value())
+
+  carried = forces.numerators[@member].mul_int(@side.sign).mul(factor.numerator).mul(@q.denominator)
+  allowed = forces.denominator.mul(factor.denominator).mul(@q.numerator)
+  is_nearly_all(carried, allowed)
+}
+
+pub fn is_nearly_all(part: Integer, whole: Integer) -> Bool {
+  part.mul_int(1_000_000).compare(whole.mul_int(999_999)) >= 0
+}
+
 fn Limit.usage(self, forces: Forces) -> Fraction {
   proved require forces.denominator.value() > 0
   claim result.value().is_at_most(@usage_by(forces.value()))

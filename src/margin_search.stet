@@ -6,9 +6,9 @@
 import big { Integer }
 import ./fraction { Fraction }
 import ./integers { one, sum, zero }
-import ./limits { Limit, Side }
+import ./limits { Limit, Side, is_nearly_all }
 import ./relations { Relations }
-import ./simplex { Multipliers, Region, unit }
+import ./simplex { Multipliers, Region, Vector, unit }
 import ./statics { Case, Forces }
 import ./vectors { Sparse, indexes_where }
 
@@ -27,7 +27,14 @@ pub data Peak {
 pub data Best {
   forces: Forces,    // They use the least, and only reach the limits that all such forces do.
   weights: Weights,  // They're on the members that reach a limit, and on cables that carry nothing.
+
+  // For each limit, a relief if those forces nearly reach it, but not quite.
+  reliefs: List<Relief?>,
 }
+
+// Of all the best forces, these use the least of one limit. The weights are on that limit's member,
+// on others that reach a limit, and on cables that carry nothing.
+pub data Relief { forces: Forces, weights: Weights }
 
 pub fn find_worst(case: Case, relations: Relations, limits: [Limit]) -> Worst {
   terms = terms_of(relations)
@@ -85,12 +92,12 @@ pub fn find_best(case: Case, relations: Relations, limits: [Limit]) -> Best {
   load = Sparse(unit(1, size))
   var region = Region(constraints, [relations.base.denominator] + stress_scales(relations))
   if region.maximize(load) is :endless(direction) {
-    return Best { forces: mixed(relations, terms, direction[1..]), weights: [] }
+    return Best { forces: mixed(relations, terms, direction[1..]), weights: [], reliefs: [] }
   }
 
   // Among the best points, it leaves as many of the limits as it can.
   region.keep_level(load)
-  var point = copy region.point
+  var point = copy region.point, weights = List<Integer>()
   loop {
     spares = constraints[..limits.size].map(constraint => constraint.dot(point))
     reached = indexes_where(spares, spare => spare.is_zero())
@@ -98,12 +105,33 @@ pub fn find_best(case: Case, relations: Relations, limits: [Limit]) -> Best {
     :top(multipliers) = region.maximize(room) else panic("a member is bounded on both sides")
     if room.dot(region.point).is_zero() {
       weights = weights_for(bounds, reached, multipliers, terms.size)
-      return Best { forces: mixed(relations, terms, point[1..]), weights }
+      break
     }
 
-    // The sum of two points is between them, so it only reaches the limits that both do.
-    for j, edit entry in point { entry = entry.add(region.point[j]) }
+    point = between(point, region.point)
   }
+
+  // Each limit that's still nearly reached needs a search of its own.
+  var reliefs = List<Relief?>.filled(limits.size, none)
+  for i, constraint in constraints[..limits.size] {
+    spare = constraint.dot(point)
+    allowed = bounds[i].constant.mul(point[0])
+    if spare.is_zero() or not is_nearly_all(allowed.sub(spare), allowed) { continue }
+    :top(multipliers) = region.maximize(constraint) else panic("a member is bounded on both sides")
+    reliefs[i] = Relief {
+      forces: mixed(relations, terms, region.point[1..]),
+      weights: weights_for(bounds, [i], multipliers, terms.size),
+    }
+  }
+
+  Best { forces: mixed(relations, terms, point[1..]), weights, reliefs }
+}
+
+// The sum of two points is between them, so it only reaches the limits that both do. With
+// denominators of one length, it's near the middle, and so isn't near their other limits either.
+fn between(a: Vector, b: Vector) -> Vector {
+  gap = a[0].magnitude.bit_length() - b[0].magnitude.bit_length()
+  List.filled_by(a.size, j => a[j].shl(max(-gap, 0)).add(b[j].shl(max(gap, 0))))
 }
 
 fn bound_for(limit: Limit) -> Bound {

@@ -3,7 +3,7 @@ import sim
 import tasks
 import ./integers { one }
 import ./limits { limits_of }
-import ./margin_search { Best, Peak, Worst }
+import ./margin_search { Best, Peak, Relief, Worst }
 import ./model_file
 import ./outcome
 import ./samples { hanger, number, numbers, random_rated_model, three_cables }
@@ -167,6 +167,53 @@ test "false evidence for the best factor is refused" {
 
   expect twins.case.check_held_by(forces)
   expect twins.refuses_best(Best { ..twins.best(), forces })
+}
+
+// At the best factor, the twins share what the right cable carries. The first always carries more
+// than 0.999999 of its capacity, and the second needn't.
+const close_twins = """
+  cable twin A C
+  {hanger}
+  capacity right 5
+  capacity twin 4.000003
+  capacity left 1
+  """
+
+// The twins' q are in ten millionths, and the rest is as in any forces that hold the case.
+fn twin_forces(twin: Int, left: Int) -> Forces {
+  rest = [1, -3, 4, 3, 4].map(whole => whole * 10_000_000)
+  Forces { numerators: numbers([twin, left] + rest), denominator: Integer.from_int(10_000_000) }
+}
+
+test "false evidence about a limit that's nearly reached is refused" {
+  sim.allow_panics(6)
+  rated = rate(close_twins)
+
+  // Between them, these show that the first twin is named, and the second isn't.
+  between = twin_forces(8_000_001, 1_999_999)
+  first = Relief {
+    forces: twin_forces(8_000_000, 2_000_000),
+    weights: numbers([1, 1, 0, 0, 0, 0, 0]),
+  }
+
+  second = Relief { ..first, forces: twin_forces(8_000_006, 1_999_994) }
+  best = Best { ..rated.best(), forces: between, reliefs: [first, second, none] }
+  expect confirm_best(rated.case, rated.relations, rated.limits, best) == limited("1", [0, 2])
+  expect rated.at_best() == limited("1", [0, 2])
+
+  // The first twin can only carry less if the second is overloaded, or the joint doesn't balance.
+  for forces in [twin_forces(7_000_000, 3_000_000), twin_forces(7_000_000, 2_000_000)] {
+    expect rated.refuses_best(Best { ..best, reliefs: [Relief { ..first, forces }, second, none] })
+  }
+
+  // These weights count on a twin that could carry more, are changed by a stress, and leave out
+  // their own member.
+  for weights in [[1, 1, 0, 0, 0, 0, 0], [0, 1, 0, 0, 0, 0, 0], [0, 0, 1, 0, 0, 0, 0]] {
+    forged = Relief { forces: between, weights: numbers(weights) }
+    expect rated.refuses_best(Best { ..best, reliefs: [first, forged, none] })
+  }
+
+  expect rated.refuses_best(Best { ..best, reliefs: [first, none, none] })
 }
 
 test "the search's evidence is never refused" (seed: u32) {
