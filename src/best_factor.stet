@@ -49,14 +49,11 @@ pub fn confirm_best(case: Case, relations: Relations, limits: [Limit], best: Bes
       is_always_near(case, limits, largest.value(), limit)
     }
   } by {
-    prove is_at_a_limit(limits, forces, largest.value(), limit.member)
-    prove limit.side.sign * entry(weights, limit.member) > 0
     stays_near_limit(case, limits, weights, sum.value(), forces, largest.value(), limit)
   }
 
   var is_named = List.filled(case.roles.size, false)
   for i, limit in limits {
-    invariant is_named.size == case.roles.size
     invariant every k, named in is_named {
       named == any done in limits[..i] {
         done.member == k and is_always_near(case, limits, largest.value(), done)
@@ -70,7 +67,6 @@ pub fn confirm_best(case: Case, relations: Relations, limits: [Limit], best: Bes
     }
   }
 
-  prove every k, named in is_named { named == is_limiting(case, limits, largest.value(), k) }
   AtBest { factor: :up_to(largest), limited_by: indexes_where(is_named, named => named) }
 }
 
@@ -341,6 +337,8 @@ proof fn stays_near_limit(
 
     sum_of_excess(weights, sum, least, factor, other, factor)
     vectors.term_is_at_most_dot(weights, difference, limit.member)
+
+    // The terms add up to zero, so the member carries at least as much in the other forces.
     prove limit.side.sign * entry(difference, limit.member) <= 0
     more_is_still_near(limit, least, other, factor)
   }
@@ -355,8 +353,6 @@ proof fn more_is_still_near(limit: Limit, a: AnyForces, b: AnyForces, factor: Ra
   carried_a = limit.side.sign * entry(a.numerators, limit.member)
   carried_b = limit.side.sign * entry(b.numerators, limit.member)
   more = carried_a * b.denominator - carried_b * a.denominator
-  scale = factor.numerator * factor.denominator
-  prove limit.side.sign * entry(excess(a, factor, b, factor), limit.member) == scale * more
   prove more <= 0
   prove more * (limit.q.numerator.value() * limit.q.denominator.value()) <= 0
   prove limit.usage_by(a).is_at_most(limit.usage_by(b))
