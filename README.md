@@ -71,9 +71,20 @@ not, like a pole on its tip. One that falls might come to rest in another shape.
 taken exactly, so rounding `1/3` to `0.333` can hide a mechanism, or turn it into huge forces.
 
 There's no limit on size, but exact numbers grow. On four cores, a regular truss of 500 members took
-8 seconds. An irregular tower took 8 seconds at 160 members, and a minute and 1.2 GB at 240. Such
+8 seconds. An irregular tower took 4 seconds at 160 members, and 16 seconds and 1.2 GB at 240. Such
 reports have very long lines, so use `--summary` or `less -S`. Memory also grows with the square of the
 number of joints: 1,000 of them took 1 GB in a plane, even with no members.
+
+The order of the lines changes no verdict, determined force, margin or peak, nor which members a table
+names. It can change which members say "depends on stiffness", which motions are the examples, and so
+the report's length. **It can still cost some time,** since it decides where the search starts, and
+settles its ties. In the models that were tried, the slowest order took up to about three times as long
+as the quickest, but that's no promise about every model. If one is slow, try shuffling its lines.
+
+| Model, as written, reversed, sorted and shuffled | Report, `--summary` or `--peak` | `--strength` |
+|-|-|-|
+| A network arch of 80 bars and 111 hangers | 1 to 3 seconds | about 20 seconds |
+| An oval roof in space, of 224 cables | 3 to 10 seconds | 5 to 9 seconds |
 
 ## Checking strength
 
@@ -97,21 +108,29 @@ A force that equals its capacity is within it.
 | strength | WITHIN if all forces that hold the case are within every capacity, OVERLOADED if none are, and DEPENDS if only some are. |
 | sure | The largest factor on all the loads at which the case is WITHIN. It's `none` if locked-in stress could pass a capacity at any load, as when stays can be tightened against the piers. |
 | at best | The largest factor on all the loads at which the case isn't OVERLOADED. If it's `unlimited`, the row ends here. |
-| limited by | The members that are at a capacity in all forces that hold the case, within every capacity, at the exact best factor. |
+| limited by | Each member that carries at least 0.999999 of one of its limits, in all forces that hold the case, within every limit, at the exact best factor. |
 
 **"At best" is not a safe load.** A real structure only reaches it if its stiffness, prestress or
 yielding shares the load that way. Otherwise a member may be overloaded at any factor above "sure".
 
 Factors are rounded down to three places, and one with no upper limit is `unlimited`. Where a member's
 length isn't a fraction, its capacity divided by its length is rounded down to nine significant digits,
-and that's its *limit* on q. So any error is on the safe side, and all else is exact.
+and that's its *limit* on q. Any other limit is exact. So any error in the strength or a factor is on
+the safe side.
+
+That rounding can leave one of two equally critical members a hair short of its limit, which is why
+"limited by" asks for only 0.999999 of it. Exactly 0.999999 counts, for pull and for push, and whether
+or not the length is a fraction. A member that comes so close in only some of the forces isn't named.
+The rule doesn't catch every tie that rounding could hide. If a member's force is the small difference
+of much larger ones, their rounding can leave it further short than that.
 
 Supports can carry anything, and so can members with no capacity, which are listed below the table
 after `Not checked:`. To allow for buckling, give a bar a lower PUSH. The exit code is only about the
 whole structure, so read the other rows before you take a cable out.
 
 On four cores, trussed bridges of 20 stays and 90 bars took from under a second to 3 seconds. The
-irregular tower took 8 seconds at 160 members, and a minute at 240.
+irregular tower took 4 seconds at 160 members, and 23 at 240. Bridges in space with 60 stays or more
+can take minutes.
 
 ## Finding the hardest-working cable
 
@@ -137,7 +156,7 @@ each other or the supports. It may then be more than any force that the report g
 with undetermined cables only has a value if none of those could ever carry more, and it doesn't name
 them.
 
-On four cores, the trussed bridges took under a second, and the tower of 240 members took 10 seconds.
+On four cores, the trussed bridges took under a second, and the tower of 240 members took 5 seconds.
 
 ## What's proved, checked and tested
 
@@ -202,7 +221,7 @@ The proofs begin with the structure that was read, and end with the exact answer
 into words and decimals. A decimal with `~` is rounded to the nearest, so a force may be a hair more
 than it shows. The rest is **only tested**:
 
-- that the search always ends, with evidence that passes
+- that the search always ends, with evidence that passes, and how long it takes in each order of the lines
 - reading the model, and refusing a bad one or options that clash
 - that the limits on q are no stricter than the capacities, but for the rounding to nine digits, so that
   nothing else lowers a margin or makes a case OVERLOADED
@@ -224,8 +243,12 @@ Two more work out the strength table again, by plain linear programs in the memb
 
 | Script | Models | Rows' margins |
 |-|-|-|
-| strength.py | about 190 random ones, many with ties between members | all |
+| strength.py | about 370 random ones, many with ties or near ties between members | all |
 | strong_bridge.py | three bridges of 20 stays and 90 bars, each of which has to take under a minute | one in each |
 
 The peak table is worked out again too, from each cable's least and greatest force. peak.py does that
 for every row of about 280 random models, and bridge.py for every sixth row of its four bridges.
+
+Two scripts are about the order of the lines. arch_and_roof.py checks the verdicts and the time for the
+arch and the roof above, as written. line_order.py draws smaller ones, and checks that four orders give
+the same answers in a like time. slow/every_order.sh, which the gate doesn't run, does more of both.
