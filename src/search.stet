@@ -44,7 +44,9 @@ pub fn find_evidence(take tableau: Tableau) -> Evidence {
 
     if intact is none { intact = tableau }
     cables = tableau.cables().filter(cable => is_positive(row.work[cable]))
-    for cable in cables { tableau.remove(cable) }
+
+    // The row's own cable goes last, or each of the others could take the row over in turn.
+    for cable in cables.sorted_by(each => each == row.basic) { tableau.remove(cable) }
     slackenings.push(Slackening { row, cables })
   }
 
