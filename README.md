@@ -78,13 +78,13 @@ number of joints: 1,000 of them took 1 GB in a plane, even with no members.
 The order of the lines changes no verdict, determined force, margin or peak, nor which members a table
 names. It can change which members say "depends on stiffness", which motions are the examples, and so
 the report's length. **It can still cost some time,** since it decides where the search starts, and
-settles its ties. In the models that were tried, the slowest order took up to about three times as long
+settles its ties. In the models that were tried, the slowest order took at most two or three times as long
 as the quickest, but that's no promise about every model. If one is slow, try shuffling its lines.
 
 | Model, as written, reversed, sorted and shuffled | Report, `--summary` or `--peak` | `--strength` |
 |-|-|-|
 | A network arch of 80 bars and 111 hangers | 1 to 3 seconds | about 20 seconds |
-| An oval roof in space, of 224 cables | 3 to 10 seconds | 5 to 9 seconds |
+| An oval roof in space, of 224 cables | 3 to 7 seconds | 4 to 8 seconds |
 
 ## Checking strength
 
