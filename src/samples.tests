@@ -8,6 +8,10 @@ import ./statics { Case }
 import ./structure { axis_names }
 import ./tableau { Tableau }
 
+pub const canopy: [u8] = embed "../examples/canopy.txt"
+pub const mast: [u8] = embed "../examples/mast.txt"
+pub const prism: [u8] = embed "../examples/prism.txt"
+
 // A weight that hangs from two cables.
 pub const hanger = """
   joint A -3 4
@@ -22,6 +26,20 @@ pub const hanger = """
 
 // The same with a third cable, straight up, as the first element.
 pub const three_cables = "joint D 0 4\ncable middle D C\n{hanger}\nsupport D"
+
+// Each cable carries about 7.071, which is a hair more than its capacity.
+pub const hook = """
+  joint a -1 1
+  joint b 1 1
+  joint hook 0 0
+  support a
+  support b
+  cable left a hook
+  cable right b hook
+  load hook 0 -10
+  capacity right 7.07
+  capacity left 7.07
+  """
 
 pub fn number(text: Str) -> Fraction { Fraction.parse(text) else panic("it should be a number") }
 
