@@ -209,3 +209,33 @@ test "a peak that no undetermined cable could pass has its value" with scenarios
     """
   expect_output("--peak", "{three_cables}\n{lamp}\ncable spare D C", 0, expected)
 }
+
+test "cables that could at most equal the peak aren't named" with scenarios {
+  model = """
+    joint T 0 4
+    joint W 0 0
+    joint R 5 4
+    joint lamp 5 0
+    support T
+    support R
+    support W x
+    support lamp x
+    cable one T W
+    cable two T W
+    cable three T W
+    cable cord R lamp
+    load W 0 -8
+    load lamp 0 -8
+    """
+  expected = """
+    == Peak tension ==
+
+      case           verdict  tension  in
+      without one    STANDS   8        cord
+      without two    STANDS   8        cord
+      without three  STANDS   8        cord
+      without cord   FALLS
+
+    """
+  expect_output("--peak", model, 0, expected)
+}

@@ -32,6 +32,26 @@ test "a load that follows a comment and a lone CR isn't quietly lost" with scena
   })
 }
 
+test "a model on standard input is refused for a lone CR, or a member of no length" with scenarios {
+  (option, model, message) = each(
+    (
+      "-s",
+      "joint A 0 0\njoint B 1 0\nsupport A\nsupport B # the pier\rload B 0 -9\n",
+      "line 4: the line has a line break that isn't LF or CR LF",
+    ),
+    (
+      "--summary",
+      "joint A 0 0\njoint B 0.5 0\njoint C 1/2 0\nsupport A\nbar stub B C\n",
+      "line 5: stub has no length, since its ends are at the same point",
+    ),
+  )
+
+  with_model("", () => {
+    expect run_command(option, input: model)
+      == CommandResult { exit_code: 2, stderr: "struts: {message}\n" }
+  })
+}
+
 test "--strength is refused without a capacity, or with a wrong one" with scenarios {
   (line, message) = each(
     ("", "--strength needs a capacity, but the model has none"),

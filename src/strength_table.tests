@@ -226,3 +226,33 @@ test "exactly 0.999999 of a limit counts, and any less doesn't" with scenarios {
     """
   expect_output("--strength", model, 0, expected)
 }
+
+test "--strength works in space, and a bar's push can be what limits it" with scenarios {
+  model = """
+    joint top 0 0 4
+    joint A 3 0 0
+    joint B 0 3 0
+    joint C 0 0 0
+    support A
+    support B
+    support C
+    bar mast C top
+    cable east A top
+    cable north B top
+    load top -3 -6 -8
+    capacity mast 100 25
+    capacity east 30
+    """
+  expected = """
+    == Strength ==
+
+      case           verdict  strength  sure   at best  limited by
+      whole          STANDS   WITHIN    1.250  1.250    mast
+      without east   FALLS
+      without north  FALLS
+
+    Not checked: north
+
+    """
+  expect_output("--strength", model, 0, expected)
+}
