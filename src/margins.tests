@@ -1,35 +1,28 @@
 import big { Integer }
 import sim
-import tasks
 import ./integers { one }
 import ./limits { limits_of }
 import ./margin_search { Best, Peak, Relief, Worst }
-import ./model_file
-import ./outcome
-import ./samples { hanger, number, numbers, random_rated_model, three_cables }
-import ./search { find_evidence }
+import ./samples {
+  Solved, hanger, number, numbers, panics, random_rated_model, solve, three_cables, try_solve,
+}
 import ./statics { Forces }
-import ./tableau { Tableau }
 
 type Rated { case: Case, relations: Relations, limits: List<Limit> }
 
-// This is none if the model falls.
-fn try_rate(model: Str) -> Rated? {
-  structure = model_file.parse(model)
-  case = structure.whole_case()
-  :balances(solution) = outcome.confirm(case, find_evidence(Tableau(case))) else return none
+fn Rated.new(solved: Solved) -> Rated {
+  Solved { structure, case, solution } = solved
   Rated { case, relations: solution.relations, limits: limits_of(structure) }
 }
 
-fn rate(model: Str) -> Rated { try_rate(model) else panic("it should balance") }
+fn rate(model: Str) -> Rated { Rated(solve(model)) }
 
 fn Rated.worst(self) -> Worst { find_worst(@case, @relations, @limits) }
 
 fn Rated.sure(self) -> Factor? { confirm_sure(@case, @relations, @limits, @worst()) }
 
 fn Rated.refuses_worst(self, worst: Worst) -> Bool {
-  _ = tasks.isolated(() => confirm_sure(@case, @relations, @limits, worst)) catch _ { return true }
-  false
+  panics(() => { _ = confirm_sure(@case, @relations, @limits, worst) })
 }
 
 fn Rated.best(self) -> Best { find_best(@case, @relations, @limits) }
@@ -37,8 +30,7 @@ fn Rated.best(self) -> Best { find_best(@case, @relations, @limits) }
 fn Rated.at_best(self) -> AtBest { confirm_best(@case, @relations, @limits, @best()) }
 
 fn Rated.refuses_best(self, best: Best) -> Bool {
-  _ = tasks.isolated(() => confirm_best(@case, @relations, @limits, best)) catch _ { return true }
-  false
+  panics(() => { _ = confirm_best(@case, @relations, @limits, best) })
 }
 
 // The middle cable carries from 0 to 8, and each of the others from 5 to 0.
@@ -218,7 +210,7 @@ test "false evidence about a limit that's nearly reached is refused" {
 
 test "the search's evidence is never refused" (seed: u32) {
   for variant in 0..20 {
-    rated = try_rate(random_rated_model(u64(Int(seed) * 20 + variant))) else continue
+    rated = Rated(try_solve(random_rated_model(u64(Int(seed) * 20 + variant))) else continue)
     _ = (rated.sure(), rated.at_best())
   }
 }

@@ -1,24 +1,16 @@
 import sim
-import tasks
 import ./integers { one }
-import ./samples { equilibrium_of, hanger, numbers, random_model, three_cables, whole_case }
-import ./search { Stress, find_evidence }
+import ./samples {
+  equilibrium_of, hanger, numbers, outcome_of, panics, random_model, solve, three_cables,
+  whole_case,
+}
+import ./search { Stress }
 import ./statics { Forces }
-import ./tableau { Tableau }
 
-fn solved(model: Str) -> Outcome {
-  case = whole_case(model)
-  confirm(case, find_evidence(Tableau(case)))
-}
-
-fn solution_of(model: Str) -> Solution {
-  :balances(solution) = solved(model) else panic("it should balance")
-  solution
-}
+fn outcome_for(model: Str) -> Outcome { outcome_of(whole_case(model)) }
 
 fn is_refused(model: Str, evidence: Evidence) -> Bool {
-  _ = tasks.isolated(() => confirm(whole_case(model), evidence).verdict()) catch _ { return true }
-  false
+  panics(() => { _ = confirm(whole_case(model), evidence) })
 }
 
 // For a model with six elements, none of which carries anything.
@@ -32,26 +24,26 @@ fn in_line(kind: Str) -> Text {
   "joint A 0 0\njoint B 1 0\njoint C 3 0\n{kind} ab A B\n{kind} bc B C\nsupport A\nsupport C\n"
 }
 
-expect solved(hanger).verdict() == :stands
-expect solved("{hanger}\nload C 0 9").verdict() == :falls
-expect solved("joint A 0 0\nsupport A").verdict() == :stands
-expect solution_of("joint A 0 0 0").motions.size == 3
+expect outcome_for(hanger).verdict() == :stands
+expect outcome_for("{hanger}\nload C 0 9").verdict() == :falls
+expect outcome_for("joint A 0 0\nsupport A").verdict() == :stands
+expect solve("joint A 0 0 0").solution.motions.size == 3
 
 test "bars in line hide a mechanism, though there are as many unknowns as equations" {
   sideways = FreeMotion { displacements: numbers([0, 0, 0, 1, 0, 0]), slackened: [] }
-  expect solution_of(in_line("bar")).motions == [sideways]
-  expect solved(in_line("bar") + "load B 0 1/1000000000000000000000000") == :falls(sideways)
+  expect solve(in_line("bar")).solution.motions == [sideways]
+  expect outcome_for(in_line("bar") + "load B 0 1/1000000000000000000000000") == :falls(sideways)
 }
 
 test "cables that nothing pulls on hold nothing still" {
-  motions = solution_of("{hanger}\nload C 0 8").motions
+  motions = solve("{hanger}\nload C 0 8").solution.motions
   expect motions.map(motion => motion.slackened) == [[0], [1]]
 }
 
 test "a cable that's exactly slack is the boundary between standing and falling" {
-  expect solved("{hanger}\nload C 5.99999999999999999999 0").verdict() == :stands
-  expect solved("{hanger}\nload C 6 0").verdict() == :movable
-  expect solved("{hanger}\nload C 6.00000000000000000001 0").verdict() == :falls
+  expect outcome_for("{hanger}\nload C 5.99999999999999999999 0").verdict() == :stands
+  expect outcome_for("{hanger}\nload C 6 0").verdict() == :movable
+  expect outcome_for("{hanger}\nload C 6.00000000000000000001 0").verdict() == :falls
 }
 
 test "false evidence for a verdict is refused" {
@@ -90,7 +82,7 @@ test "a cable isn't named as having to push if pushing wouldn't help" {
 
 // The forces of the first `count` elements, with a question mark for each undetermined one.
 fn first_forces(model: Str, count: Size) -> Text {
-  forces = solution_of(model).forces[..count]
+  forces = solve(model).solution.forces[..count]
   forces.map(force => if force is :determined(value) { value.text() } else { "?" }).join(" ")
 }
 
@@ -110,10 +102,11 @@ test "unloaded cables that can be tightened against each other aren't given zero
 }
 
 test "a locked-in stress has 1 in its redundant member, and includes the reactions" {
-  [stress] = solution_of(in_line("cable")).relations.stresses else panic("there should be just one")
+  [stress] =
+    solve(in_line("cable")).solution.relations.stresses else panic("there should be just one")
   expect stress.redundant == 1
   expect stress.forces.numerators == numbers([2, 1, -2, 0, 2, 0])
-  expect solution_of(hanger).relations.stresses.is_empty()
+  expect solve(hanger).solution.relations.stresses.is_empty()
 }
 
 test "a locked-in stress or a base that doesn't balance is refused" {
@@ -143,5 +136,5 @@ test "a force that equilibrium settles can't be passed off as undetermined" {
 }
 
 test "the search's evidence is never refused" (seed: u32) {
-  for variant in 0..20 { _ = solved(random_model(u64(Int(seed) * 20 + variant))) }
+  for variant in 0..20 { _ = outcome_for(random_model(u64(Int(seed) * 20 + variant))) }
 }

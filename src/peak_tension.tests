@@ -1,19 +1,5 @@
 import sim
-import tasks
-import ./model_file
-import ./outcome
-import ./samples { hanger, number, numbers, three_cables }
-import ./search { find_evidence }
-import ./tableau { Tableau }
-
-type Solved { structure: Structure, case: Case, solution: Solution }
-
-fn solve(model: Str) -> Solved {
-  structure = model_file.parse(model)
-  case = structure.whole_case()
-  :balances(solution) = outcome.confirm(case, find_evidence(Tableau(case))) else panic("it falls")
-  Solved { structure, case, solution }
-}
+import ./samples { Solved, hanger, number, numbers, panics, solve, three_cables }
 
 fn peak_of(model: Str) -> PeakTension {
   Solved { structure, case, solution } = solve(model)
@@ -66,25 +52,22 @@ test "undetermined bars don't hide the peak" {
   expect peak_of(with_lamp("1", three_cables.replace("cable", "bar"))) == carried("1", [0])
 }
 
-fn Solved.refuses(self, excess: Excess) -> Bool {
-  cables = indexes_where(@case.roles, role => role is :pull_only)
-  square = largest_square(@structure, cables, @solution.taut)
-  _ = tasks.isolated(() => confirm_peak(@structure, @case, @solution, square, excess)) catch _ {
-    return true
-  }
-
-  false
+fn refuses(solved: Solved, excess: Excess) -> Bool {
+  Solved { structure, case, solution } = solved
+  cables = indexes_where(case.roles, role => role is :pull_only)
+  square = largest_square(structure, cables, solution.taut)
+  panics(() => { _ = confirm_peak(structure, case, solution, square, excess) })
 }
 
 test "an excess is refused if it doesn't hold the case, or passes nothing" {
   sim.allow_panics(2)
   solved = solve(hanger)
-  expect solved.refuses(:found(Forces {
+  expect refuses(solved, :found(Forces {
     numerators: numbers([9, 9, 0, 0, 0, 0]),
     denominator: one,
   }))
 
-  expect solved.refuses(:found(solved.solution.taut))
+  expect refuses(solved, :found(solved.solution.taut))
 }
 
 test "ceilings are refused if they're above the peak, or too low to be true" {
@@ -93,8 +76,8 @@ test "ceilings are refused if they're above the peak, or too low to be true" {
   generous = List.filled_by(4, cable => Allowance { cable, squared_q: number("100") })
   :impossible(found) = find_excess(solved.solution.relations, generous) else panic("none can pass")
   var ceilings = copy found
-  expect solved.refuses(:impossible(ceilings))
+  expect refuses(solved, :impossible(ceilings))
 
   ceilings[1].q = number("1")
-  expect solved.refuses(:impossible(ceilings))
+  expect refuses(solved, :impossible(ceilings))
 }

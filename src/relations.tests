@@ -1,7 +1,6 @@
 import sim
-import tasks
 import ./integers { one }
-import ./samples { equilibrium_of, numbers, three_cables, whole_case }
+import ./samples { equilibrium_of, numbers, panics, three_cables, whole_case }
 
 // Three bars side by side share a load of 6. The last three elements are the supports.
 const triple = """
@@ -35,8 +34,7 @@ fn triple_relations() -> Relations {
 fn is_refused(model: Str, relations: Relations) -> Bool {
   found = equilibrium_of(model)
   held = HeldCase(whole_case(model), found.taut, found.one_way_motions)
-  tasks.isolated(() => relations.confirm(held, found.isolations)) catch _ { return true }
-  false
+  panics(() => relations.confirm(held, found.isolations))
 }
 
 expect not is_refused(triple, triple_relations())

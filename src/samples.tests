@@ -1,11 +1,13 @@
 // Models and helpers that several modules' tests share.
 import big { Integer }
 import random
+import tasks
 import ./fraction { Fraction }
 import ./model_file
+import ./outcome { Outcome, Solution }
 import ./search { Equilibrium, find_evidence }
 import ./statics { Case }
-import ./structure { axis_names }
+import ./structure { Structure, axis_names }
 import ./tableau { Tableau }
 
 pub const canopy: [u8] = embed "../examples/canopy.txt"
@@ -50,6 +52,27 @@ pub fn whole_case(model: Str) -> Case { model_file.parse(model).whole_case() }
 pub fn equilibrium_of(model: Str) -> Equilibrium {
   :equilibrium(found) = find_evidence(Tableau(whole_case(model))) else panic("it should balance")
   found
+}
+
+pub fn outcome_of(case: Case) -> Outcome { outcome.confirm(case, find_evidence(Tableau(case))) }
+
+// A whole structure whose loads balance.
+pub data Solved { structure: Structure, case: Case, solution: Solution }
+
+// This is none if the model falls.
+pub fn try_solve(model: Str) -> Solved? {
+  structure = model_file.parse(model)
+  case = structure.whole_case()
+  :balances(solution) = outcome_of(case) else return none
+  Solved { structure, case, solution }
+}
+
+pub fn solve(model: Str) -> Solved { try_solve(model) else panic("it should balance") }
+
+// A check refuses false evidence by panicking, so the test has to call sim.allow_panics.
+pub fn panics(check: fn()) -> Bool {
+  tasks.isolated(() => check()) catch _ { return true }
+  false
 }
 
 // A model on a small grid, where joints often line up and forces often cancel.
