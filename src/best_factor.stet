@@ -3,9 +3,9 @@ import ./equations { AnyForces }
 import ./fraction { Fraction, Ratio }
 import ./integers { is_positive }
 import ./limits { Limit, are_kept, highest_usage, is_at_a_limit }
-import ./margin_search { Best, Relief, Weights }
+import ./margin_search { Best, Relief }
 import ./margins { AtBest, is_always_near, is_limiting }
-import ./relations { Relations, has_sum, is_fixed_sum }
+import ./relations { Relations, Weights, has_sum, is_fixed_sum }
 import ./statics { Case, Forces }
 import ./vectors { dot, entry, indexes_where, values, weighted_sum }
 

@@ -1,19 +1,14 @@
 // Looks for the forces that use the most of a case's limits, and the least. Nothing here is
 // trusted, since the margins module checks the evidence.
-//
-// Any forces that hold the case are a *mix*: some amount of the base, and then of each locked-in
-// stress. The search is among those few amounts, so the joints always balance.
 import big { Integer }
 import ./fraction { Fraction }
 import ./integers { one, sum, zero }
 import ./limits { Limit, Side, is_nearly_all }
-import ./relations { Relations }
+import ./mixes { Mixes }
+import ./relations { Relations, Weights }
 import ./simplex { Multipliers, Region, Vector, unit }
 import ./statics { Case, Forces }
 import ./vectors { Sparse, indexes_where }
-
-// A weight for each element, such that no locked-in stress changes the weighted sum of the forces.
-pub type Weights = List<Integer>
 
 pub type Worst =
   | runaway(Forces)  // A locked-in stress that loads a limited member, and lets no cable push.
@@ -37,18 +32,18 @@ pub data Best {
 pub data Relief { forces: Forces, weights: Weights }
 
 pub fn find_worst(case: Case, relations: Relations, limits: [Limit]) -> Worst {
-  terms = terms_of(relations)
-  cables = indexes_where(case.roles, role => role is :pull_only)
-  var region = Region(cables.map(cable => terms[cable]), stress_scales(relations))
+  mixes = Mixes(relations)
+  cables = case.cables()
+  var region = Region(cables.map(cable => mixes.terms[cable]), mixes.stress_scales)
   var worst_mix = copy region.point, highest = Fraction(zero, one), ceilings = List<Weights>()
   for limit in limits {
-    objective = Sparse(terms[limit.member].entries.map(term => term.mul_int(limit.side.sign)))
+    objective = Sparse(mixes.terms[limit.member].entries.map(term => term.mul_int(limit.side.sign)))
     multipliers = match region.maximize(objective) {
       :top(found) => found
-      :endless(mix) => return :runaway(Forces { ..mixed(relations, terms, mix), denominator: one })
+      :endless(mix) => return :runaway(Forces { ..mixes.forces(mix), denominator: one })
     }
 
-    ceilings.push(ceiling_weights(limit.member, limit.side, cables, multipliers, terms.size))
+    ceilings.push(ceiling_weights(limit.member, limit.side, cables, multipliers, mixes.terms.size))
 
     height = Fraction(objective.dot(region.point), region.point[0]).div(limit.q)
     if not height.is_at_most(highest) {
@@ -57,7 +52,7 @@ pub fn find_worst(case: Case, relations: Relations, limits: [Limit]) -> Worst {
     }
   }
 
-  :bounded(Peak { forces: mixed(relations, terms, worst_mix), ceilings })
+  :bounded(Peak { forces: mixes.forces(worst_mix), ceilings })
 }
 
 // The multipliers are from maximizing the member's force, with a constraint for each cable.
@@ -79,20 +74,19 @@ type Bound { member: Size, constant: Integer, slope: Integer }
 
 // Here the amount of the base is a variable too, so the loads can grow until the limits stop them.
 pub fn find_best(case: Case, relations: Relations, limits: [Limit]) -> Best {
-  terms = terms_of(relations)
+  mixes = Mixes(relations)
   bounds = limits.map(limit => bound_for(limit))
-    + indexes_where(case.roles, role => role is :pull_only)
-      .map(cable => Bound { member: cable, constant: zero, slope: one })
+    + case.cables().map(cable => Bound { member: cable, constant: zero, slope: one })
 
   constraints = bounds.map(bound => {
-    Sparse([bound.constant] + terms[bound.member].entries.map(term => term.mul(bound.slope)))
+    Sparse([bound.constant] + mixes.terms[bound.member].entries.map(term => term.mul(bound.slope)))
   })
 
   size = relations.stresses.size + 2
   load = Sparse(unit(1, size))
-  var region = Region(constraints, [relations.base.denominator] + stress_scales(relations))
+  var region = Region(constraints, [mixes.base_denominator] + mixes.stress_scales)
   if region.maximize(load) is :endless(direction) {
-    return Best { forces: mixed(relations, terms, direction[1..]), weights: [], reliefs: [] }
+    return Best { forces: mixes.forces(direction[1..]), weights: [], reliefs: [] }
   }
 
   // Among the best points, it leaves as many of the limits as it can.
@@ -104,7 +98,7 @@ pub fn find_best(case: Case, relations: Relations, limits: [Limit]) -> Best {
     room = Sparse(List.filled_by(size, j => sum(reached.map(i => constraints[i].entries[j]))))
     :top(multipliers) = region.maximize(room) else panic("a member is bounded on both sides")
     if room.dot(region.point).is_zero() {
-      weights = weights_for(bounds, reached, multipliers, terms.size)
+      weights = weights_for(bounds, reached, multipliers, mixes.terms.size)
       break
     }
 
@@ -119,12 +113,12 @@ pub fn find_best(case: Case, relations: Relations, limits: [Limit]) -> Best {
     if spare.is_zero() or not is_nearly_all(allowed.sub(spare), allowed) { continue }
     :top(multipliers) = region.maximize(constraint) else panic("a member is bounded on both sides")
     reliefs[i] = Relief {
-      forces: mixed(relations, terms, region.point[1..]),
-      weights: weights_for(bounds, [i], multipliers, terms.size),
+      forces: mixes.forces(region.point[1..]),
+      weights: weights_for(bounds, [i], multipliers, mixes.terms.size),
     }
   }
 
-  Best { forces: mixed(relations, terms, point[1..]), weights, reliefs }
+  Best { forces: mixes.forces(point[1..]), weights, reliefs }
 }
 
 // The sum of two points is between them, so it only reaches the limits that both do. With
@@ -154,23 +148,4 @@ fn weights_for(
   }
 
   weights
-}
-
-// For each element, what each part of a mix adds to its numerator.
-pub fn terms_of(relations: Relations) -> List<Sparse> {
-  parts = [relations.base] + relations.stresses.map(stress => stress.forces)
-  List.filled_by(relations.base.numerators.size, k => Sparse(parts.map(part => part.numerators[k])))
-}
-
-// For each stress, what it adds to the numerator of its own redundant element.
-pub fn stress_scales(relations: Relations) -> List<Integer> {
-  relations.stresses.map(stress => stress.forces.denominator)
-}
-
-// The mix, scaled so that it balances the loads just once.
-pub fn mixed(relations: Relations, terms: [Sparse], mix: [Integer]) -> Forces {
-  Forces {
-    numerators: terms.map(element_terms => element_terms.dot(mix)),
-    denominator: relations.base.denominator.mul(mix[0]),
-  }
 }

@@ -1,9 +1,10 @@
 // Looks for forces in which some cable carries more than a given tension. Nothing here is trusted,
-// since the peak_tension module checks the evidence. Like margin_search, it searches among mixes.
+// since the peak_tension module checks the evidence.
 import ./fraction { Fraction }
 import ./integers { one }
-import ./margin_search { Weights, ceiling_weights, mixed, stress_scales, terms_of }
-import ./relations { Relations }
+import ./margin_search { ceiling_weights }
+import ./mixes { Mixes }
+import ./relations { Relations, Weights }
 import ./simplex { Region }
 import ./statics { Forces }
 
@@ -21,29 +22,27 @@ pub data Ceiling { q: Fraction, weights: Weights }
 pub fn find_excess(relations: Relations, allowances: [Allowance]) -> Excess {
   require allowances.all(allowance => allowance.cable < relations.base.numerators.size)
 
-  terms = terms_of(relations)
+  mixes = Mixes(relations)
   cables = allowances.map(allowance => allowance.cable)
-  var region = Region(cables.map(cable => terms[cable]), stress_scales(relations))
+  var region = Region(cables.map(cable => mixes.terms[cable]), mixes.stress_scales)
   var ceilings = List<Ceiling?>.filled(allowances.size, none)
   for i in likeliest_first(relations.base, allowances) {
     Allowance { cable, squared_q } = allowances[i]
-    climb = region.maximize(terms[cable])
-    denominator = relations.base.denominator.mul(region.point[0])
+    climb = region.maximize(mixes.terms[cable])
+    denominator = mixes.denominator(region.point)
     match climb {
       :top(multipliers) => {
-        q = Fraction(terms[cable].dot(region.point), denominator)
-        if not q.mul(q).is_at_most(squared_q) {
-          return :found(mixed(relations, terms, region.point))
-        }
+        q = Fraction(mixes.terms[cable].dot(region.point), denominator)
+        if not q.mul(q).is_at_most(squared_q) { return :found(mixes.forces(region.point)) }
 
-        weights = ceiling_weights(cable, :pull, cables, multipliers, terms.size)
+        weights = ceiling_weights(cable, :pull, cables, multipliers, mixes.terms.size)
         ceilings[i] = Ceiling { q, weights }
       }
       :endless(direction) => {
         // Each step adds at least 1 to q's numerator, so these take q itself past the square.
         steps = squared_q.floor().add(one).mul(denominator)
         far = List.filled_by(direction.size, j => region.point[j].add(direction[j].mul(steps)))
-        return :found(mixed(relations, terms, far))
+        return :found(mixes.forces(far))
       }
     }
   }

@@ -13,7 +13,7 @@ import ./relations { Relations }
 import ./statics { Case, Forces }
 import ./structure { Structure }
 import ./sure_factor { confirm_ceiling }
-import ./vectors { entry, indexes_where }
+import ./vectors { entry }
 
 pub type PeakTension = determined(Hardest) | undetermined
 
@@ -102,7 +102,7 @@ pub fn find_peak(structure: Structure, case: Case, solution: Solution) -> PeakTe
   proved require solution.is_true_of(case)
   claim result.is_true_of(structure, case)
 
-  cables = indexes_where(case.roles, role => role is :pull_only)
+  cables = case.cables()
   square = largest_square(structure, cables, solution.taut)
   allowances = cables.map(cable => {
     Allowance { cable, squared_q: square.div(squared_length(structure, cable)) }

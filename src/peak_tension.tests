@@ -54,7 +54,7 @@ test "undetermined bars don't hide the peak" {
 
 fn refuses(solved: Solved, excess: Excess) -> Bool {
   Solved { structure, case, solution } = solved
-  cables = indexes_where(case.roles, role => role is :pull_only)
+  cables = case.cables()
   square = largest_square(structure, cables, solution.taut)
   panics(() => { _ = confirm_peak(structure, case, solution, square, excess) })
 }

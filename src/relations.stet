@@ -141,6 +141,9 @@ pub fn Relations.unstressed_force(self, case: Case, element: Size) -> Fraction {
   force
 }
 
+// A weight for each element, such that no locked-in stress changes the weighted sum of the forces.
+pub type Weights = List<Integer>
+
 // All forces that hold the case have this weighted sum.
 pub spec fn is_fixed_sum(case: Case, weights: [Int], sum: Ratio) -> Bool {
   sum.denominator > 0 and every forces: AnyForces {
@@ -153,7 +156,7 @@ pub spec fn has_sum(weights: [Int], forces: AnyForces, sum: Ratio) -> Bool {
 }
 
 // Returns a weighted sum of the forces. Panics if some stress changes it.
-pub fn Relations.confirm_fixed_sum(self, case: Case, weights: List<Integer>) -> Fraction {
+pub fn Relations.confirm_fixed_sum(self, case: Case, weights: Weights) -> Fraction {
   require weights.size == case.roles.size
   proved require @is_true_of(case)
   claim is_fixed_sum(case, values(weights), result.value())

@@ -4,13 +4,16 @@ import big { Integer }
 import ./equations { AnyForces, Equations }
 import ./fraction { Fraction }
 import ./integers { is_negative, is_positive }
-import ./vectors { entry, values }
+import ./vectors { entry, indexes_where, values }
 
 // What an element can do. Bars and supports act both ways, and cables only pull.
 pub type Role = two_way | pull_only | absent
 
 pub data Case { equations: Frozen<Equations>, roles: List<Role> }
   where roles.size == equations.columns.size
+
+// This leaves out a cable that's absent.
+pub fn Case.cables(self) -> List<Size> { indexes_where(@roles, role => role is :pull_only) }
 
 // A value for each element's unknown.
 pub data Forces { numerators: List<Integer>, denominator: Integer }

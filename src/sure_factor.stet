@@ -3,9 +3,9 @@ import ./equations { AnyForces }
 import ./fraction { Fraction, Ratio, at_most_is_transitive }
 import ./integers { is_negative, is_positive }
 import ./limits { Limit, highest_usage }
-import ./margin_search { Peak, Weights, Worst }
+import ./margin_search { Peak, Worst }
 import ./margins { Factor, is_always_within, is_sure_factor }
-import ./relations { Relations, has_sum }
+import ./relations { Relations, Weights, has_sum }
 import ./statics { Case, Forces }
 import ./vectors { entry, values, weighted_sum }
 
