@@ -1,9 +1,10 @@
 // Solves a structure, whole or with one member removed. Its claims are the program's promises.
 import ./equations { AnyForces }
 import ./fraction { Ratio }
-import ./limits { Limit, are_kept, are_safe_for, kept_limits_overload_nothing, overloads_nothing }
+import ./limits { Limit, are_kept }
 import ./margins { Margins, as_loaded, find_margins, is_right_strength }
 import ./outcome { Outcome, Verdict, confirm }
+import ./overload { are_safe_for, kept_limits_overload_nothing, overloads_nothing }
 import ./peak_tension { PeakTension, find_peak }
 import ./search { find_evidence, find_obstacle }
 import ./statics { Case }

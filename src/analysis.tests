@@ -1,4 +1,4 @@
-import ./limits { limits_of }
+import ./capacities { limits_of }
 import ./margins { Strength }
 import ./model_file
 import ./outcome { Verdict }

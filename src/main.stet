@@ -3,7 +3,7 @@ import cli
 import io
 import system
 import ./analysis { is_right_verdict, is_sound }
-import ./limits { limits_of }
+import ./capacities { limits_of }
 import ./model_file { Mistake }
 import ./survey
 

@@ -3,11 +3,11 @@
 import big { Integer }
 import ./fraction { Fraction }
 import ./integers { one, sum, zero }
-import ./limits { Limit, Side, is_nearly_all }
+import ./limits { Limit, is_nearly_all }
 import ./mixes { Mixes }
 import ./relations { Relations, Weights }
 import ./simplex { Multipliers, Region, Vector, unit }
-import ./statics { Case, Forces }
+import ./statics { Case, Forces, Side }
 import ./vectors { Sparse, indexes_where }
 
 pub type Worst =

@@ -1,7 +1,7 @@
 import big { Integer }
 import sim
+import ./capacities { limits_of }
 import ./integers { one }
-import ./limits { limits_of }
 import ./margin_search { Best, Peak, Relief, Worst }
 import ./samples {
   Solved, hanger, number, numbers, panics, random_rated_model, solve, three_cables, try_solve,

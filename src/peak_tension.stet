@@ -10,10 +10,9 @@ import ./limits { Limit }
 import ./outcome { Solution }
 import ./peak_search { Allowance, Ceiling, Excess, find_excess }
 import ./relations { Relations }
-import ./statics { Case, Forces }
+import ./statics { Case, Forces, Side }
 import ./structure { Structure }
 import ./sure_factor { confirm_ceiling }
-import ./vectors { entry }
 
 pub type PeakTension = determined(Hardest) | undetermined
 
@@ -81,11 +80,7 @@ spec fn always_reaches(structure: Structure, case: Case, cable: Int, square: Rat
 
 // A member's force is its q times its length.
 spec fn squared_force(structure: Structure, forces: AnyForces, member: Int) -> Ratio {
-  q_in(forces, member).squared().times(true_squared_length(structure, member))
-}
-
-spec fn q_in(forces: AnyForces, member: Int) -> Ratio {
-  Ratio { numerator: entry(forces.numerators, member), denominator: forces.denominator }
+  Side.pull.q_in(forces, member).squared().times(true_squared_length(structure, member))
 }
 
 spec fn true_squared_length(structure: Structure, element: Int) -> Ratio {
@@ -225,8 +220,8 @@ fn confirm_under(
     }
   } by {
     prove unit_limit.usage_by(forces).is_at_most(ceiling.q.value())
-    prove q_in(forces, cable).is_at_most(ceiling.q.value())
-    force_grows_with_q(q_in(forces, cable), ceiling.q.value(), length)
+    prove Side.pull.q_in(forces, cable).is_at_most(ceiling.q.value())
+    force_grows_with_q(Side.pull.q_in(forces, cable), ceiling.q.value(), length)
   }
 }
 
@@ -320,12 +315,12 @@ proof fn same_q_has_same_force(
   spec length = true_squared_length(structure, cable)
 
   require q.denominator > 0, forces.denominator > 0, length.denominator > 0, force.denominator > 0
-  require q.equals(q_in(forces, cable)), force.equals(q.squared().times(length))
+  require q.equals(Side.pull.q_in(forces, cable)), force.equals(q.squared().times(length))
 
   claim force.equals(squared_force(structure, forces, cable))
   claim squared_force(structure, forces, cable).denominator > 0
 
-  equal_ratios_have_equal_products(q.squared(), q_in(forces, cable).squared(), length)
+  equal_ratios_have_equal_products(q.squared(), Side.pull.q_in(forces, cable).squared(), length)
 }
 
 proof fn force_grows_with_q(low: Ratio, high: Ratio, squared_length: Ratio) {

@@ -2,7 +2,7 @@
 // motions nothing resists. Each definition has an exact test that the program can run.
 import big { Integer }
 import ./equations { AnyForces, Equations }
-import ./fraction { Fraction }
+import ./fraction { Fraction, Ratio }
 import ./integers { is_negative, is_positive }
 import ./vectors { entry, indexes_where, values }
 
@@ -28,6 +28,16 @@ pub spec fn Forces.value(self) -> AnyForces {
 pub spec fn Forces.numerator(self, element: Int) -> Int { entry(values(@numerators), element) }
 
 pub fn Forces.at(self, element: Size) -> Fraction { Fraction(@numerators[element], @denominator) }
+
+pub table Side | sign: Int {
+  pull         | 1
+  push         | -1
+}
+
+// The element's q, which is positive if it's on this side.
+pub spec fn Side.q_in(self, forces: AnyForces, element: Int) -> Ratio {
+  Ratio { numerator: @sign * entry(forces.numerators, element), denominator: forces.denominator }
+}
 
 spec fn Role.can_carry(self, force: Int) -> Bool {
   match self {

@@ -3,7 +3,7 @@ import parallel
 import ./analysis {
   Analysis, PeakCase, Rating, is_right_peak, is_right_rating, is_right_verdict, is_sound,
 }
-import ./limits { limits_of }
+import ./capacities { limits_of }
 import ./outcome { Verdict }
 import ./report { Removal }
 import ./structure { Member, Structure }
