@@ -1,9 +1,9 @@
 // Checks the evidence for the best factor, and proves what follows. It panics if that's wrong.
+import ./best_search { Best, Relief }
 import ./equations { AnyForces }
 import ./fraction { Fraction, Ratio }
 import ./integers { is_positive }
 import ./limits { Limit, are_kept, highest_usage, is_at_a_limit }
-import ./margin_search { Best, Relief }
 import ./margins { AtBest, is_always_near, is_limiting }
 import ./relations { Relations, Weights, has_sum, is_fixed_sum }
 import ./statics { Case, Forces }

@@ -1,13 +1,14 @@
 // The factors on the loads that a case's limits allow. They're made only from evidence that passes
 // an exact check, so that a bug in the search can't give a wrong margin.
 import ./best_factor { confirm_best }
+import ./best_search { find_best }
 import ./equations { AnyForces }
 import ./fraction { Fraction, Ratio }
 import ./limits { Limit, are_kept }
-import ./margin_search { find_best, find_worst }
 import ./relations { Relations }
 import ./statics { Case }
 import ./sure_factor { confirm_sure }
+import ./sure_search { find_worst }
 
 type Positive = Fraction where it.is_positive()
 

@@ -1,12 +1,13 @@
 import big { Integer }
 import sim
+import ./best_search { Best, Relief }
 import ./capacities { limits_of }
 import ./integers { one }
-import ./margin_search { Best, Peak, Relief, Worst }
 import ./samples {
   Solved, hanger, number, numbers, panics, random_rated_model, solve, three_cables, try_solve,
 }
 import ./statics { Forces }
+import ./sure_search { Worst, WorstForces }
 
 type Rated { case: Case, relations: Relations, limits: List<Limit> }
 
@@ -60,10 +61,10 @@ test "a cable that's always slack is sure at any factor" {
 }
 
 test "false evidence for the sure factor is refused" {
-  sim.allow_panics(7)
+  sim.allow_panics(8)
   rated = rate(rated_cables)
-  :bounded(peak) = rated.worst() else panic("it should be bounded")
-  expect not rated.refuses_worst(:bounded(peak))
+  :bounded(worst) = rated.worst() else panic("it should be bounded")
+  expect not rated.refuses_worst(:bounded(worst))
 
   // These forces hold the case but aren't the worst, and those need the side cables to push.
   shared = Forces {
@@ -73,16 +74,21 @@ test "false evidence for the sure factor is refused" {
 
   pushing = Forces { numerators: numbers([4, -1, -1, 3, -4, -3, -4, 0, 16]), denominator: one }
   expect rated.case.check_held_by(shared) and rated.case.check_balanced_by(pushing)
-  expect rated.refuses_worst(:bounded(Peak { ..peak, forces: shared }))
-  expect rated.refuses_worst(:bounded(Peak { ..peak, forces: pushing }))
+  expect rated.refuses_worst(:bounded(WorstForces { ..worst, forces: shared }))
+  expect rated.refuses_worst(:bounded(WorstForces { ..worst, forces: pushing }))
 
   // A stress changes the first sum, the second counts on a support, and the third leaves out its
   // member.
   for weights in [[1, 0, 0, 0, 0, 0, 0, 0, 0], [4, 0, 0, 0, 0, 0, 0, 0, -1], [0; 9]] {
-    var forged = peak
-    forged.ceilings[0] = numbers(weights)
+    var forged = worst
+    forged.ceilings[0].weights = numbers(weights)
     expect rated.refuses_worst(:bounded(forged))
   }
+
+  // The middle cable's ceiling is too low to be true.
+  var lowered = worst
+  lowered.ceilings[0].q = number("1")
+  expect rated.refuses_worst(:bounded(lowered))
 
   expect rated.refuses_worst(:runaway(rated.relations.stresses[0].forces))
   expect rated.refuses_worst(:runaway(rated.relations.base))

@@ -1,18 +1,18 @@
 // The largest tension among a case's cables. It's made only from evidence that passes an exact
 // check. Tensions are compared by their squares, since a length needn't be a fraction.
+import ./ceiling_search { Ceiling }
+import ./ceilings { confirm_ceiling }
 import ./equations { AnyForces }
 import ./fraction {
   Fraction, Ratio, at_most_is_transitive, equal_ratios_compare_alike,
   equal_ratios_have_equal_products,
 }
 import ./integers { one, squared, zero }
-import ./limits { Limit }
 import ./outcome { Solution }
-import ./peak_search { Allowance, Ceiling, Excess, find_excess }
+import ./peak_search { Allowance, Excess, find_excess }
 import ./relations { Relations }
 import ./statics { Case, Forces, Side }
 import ./structure { Structure }
-import ./sure_factor { confirm_ceiling }
 
 pub type PeakTension = determined(Hardest) | undetermined
 
@@ -205,9 +205,7 @@ fn confirm_under(
   proved require relations.is_true_of(case), case.roles.get(cable) is some(:pull_only)
   claim never_exceeds(structure, case, cable, square.value())
 
-  // A cable's usage of this limit is just its q.
-  unit_limit = Limit { member: cable, side: :pull, q: Fraction(one, one) }
-  confirm_ceiling(case, relations, unit_limit, ceiling.weights, ceiling.q)
+  confirm_ceiling(case, relations, cable, :pull, ceiling)
   highest = squared_tension(structure, cable, ceiling.q)
   if not highest.is_at_most(square) { panic("no cable's ceiling is above the peak") }
 
@@ -219,7 +217,6 @@ fn confirm_under(
       squared_force(structure, forces, cable).is_at_most(square.value())
     }
   } by {
-    prove unit_limit.usage_by(forces).is_at_most(ceiling.q.value())
     prove Side.pull.q_in(forces, cable).is_at_most(ceiling.q.value())
     force_grows_with_q(Side.pull.q_in(forces, cable), ceiling.q.value(), length)
   }

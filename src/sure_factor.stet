@@ -1,12 +1,14 @@
 // Checks the evidence for the sure factor, and proves what follows. It panics if that's wrong.
+import ./ceiling_search { Ceiling }
+import ./ceilings { confirm_ceiling }
 import ./equations { AnyForces }
-import ./fraction { Fraction, Ratio, at_most_is_transitive }
+import ./fraction { Fraction, Ratio, at_most_is_transitive, equal_ratios_compare_alike }
 import ./integers { is_negative, is_positive }
 import ./limits { Limit, highest_usage }
-import ./margin_search { Peak, Worst }
 import ./margins { Factor, is_always_within, is_sure_factor }
-import ./relations { Relations, Weights, has_sum }
+import ./relations { Relations }
 import ./statics { Case, Forces }
+import ./sure_search { Worst, WorstForces }
 import ./vectors { entry, values, weighted_sum }
 
 // The largest factor at which all forces that hold the case are within the limits, if there's any.
@@ -19,11 +21,11 @@ pub fn confirm_sure(case: Case, relations: Relations, limits: [Limit], worst: Wo
       confirm_runaway(case, relations.base, limits, stress)
       none
     }
-    :bounded(peak) => confirm_peak(case, relations, limits, peak)
+    :bounded(found) => confirm_worst(case, relations, limits, found)
   }
 }
 
-fn confirm_peak(case: Case, relations: Relations, limits: [Limit], peak: Peak) -> Factor {
+fn confirm_worst(case: Case, relations: Relations, limits: [Limit], worst: WorstForces) -> Factor {
   proved require relations.is_true_of(case)
   claim every factor: Ratio {
     if factor.is_positive() {
@@ -31,12 +33,12 @@ fn confirm_peak(case: Case, relations: Relations, limits: [Limit], peak: Peak) -
     }
   }
 
-  if not case.check_held_by(peak.forces) { panic("the worst forces hold the case") }
-  usage = highest_usage(limits, peak.forces)
+  if not case.check_held_by(worst.forces) { panic("the worst forces hold the case") }
+  usage = highest_usage(limits, worst.forces)
   for i, limit in limits {
     invariant every earlier in limits[..i] { never_passes(case, earlier, usage.value()) }
 
-    confirm_ceiling(case, relations, limit, peak.ceilings[i], usage)
+    confirm_usage(case, relations, limit, worst.ceilings[i], usage)
   }
 
   prove every factor: Ratio {
@@ -60,9 +62,34 @@ fn factor_for(usage: Fraction) -> Factor {
   if usage.is_zero() { :unlimited } else { :up_to(usage.inverse()) }
 }
 
-pub spec fn never_passes(case: Case, limit: Limit, usage: Ratio) -> Bool {
+spec fn never_passes(case: Case, limit: Limit, usage: Ratio) -> Bool {
   every forces: AnyForces {
     if case.is_held_by(forces) { limit.usage_by(forces).is_at_most(usage) }
+  }
+}
+
+fn confirm_usage(
+  case: Case,
+  relations: Relations,
+  limit: Limit,
+  ceiling: Ceiling,
+  usage: Fraction,
+) {
+  proved require relations.is_true_of(case)
+  claim never_passes(case, limit, usage.value())
+
+  confirm_ceiling(case, relations, limit.member, limit.side, ceiling)
+  at_ceiling = ceiling.q.div(limit.q)
+  if not at_ceiling.is_at_most(usage) {
+    panic("no forces use more of a limit than the worst ones do")
+  }
+
+  spec exact = ceiling.q.value().times(limit.q.value().inverse())
+  proof equal_ratios_compare_alike(at_ceiling.value(), exact, usage.value())
+  prove every forces: AnyForces {
+    if case.is_held_by(forces) { limit.usage_by(forces).is_at_most(usage.value()) }
+  } by {
+    usage_grows_with_q(limit, forces, ceiling.q.value(), usage.value())
   }
 }
 
@@ -121,64 +148,13 @@ proof fn enough_stress_passes(
   prove not limit.usage_by(stressed).is_at_most(usage)
 }
 
-// The cables can only add to the weighted sum, so the member can't carry more than makes up all of
-// it.
-pub fn confirm_ceiling(
-  case: Case,
-  relations: Relations,
-  limit: Limit,
-  weights: Weights,
-  usage: Fraction,
-) {
-  proved require relations.is_true_of(case)
-  claim never_passes(case, limit, usage.value())
+proof fn usage_grows_with_q(limit: Limit, forces: AnyForces, q: Ratio, usage: Ratio) {
+  require forces.denominator > 0, q.denominator > 0, usage.denominator > 0
+  require limit.side.q_in(forces, limit.member).is_at_most(q)
+  require q.times(limit.q.value().inverse()).is_at_most(usage)
+  claim limit.usage_by(forces).is_at_most(usage)
 
-  own_weight = weights[limit.member].mul_int(limit.side.sign)
-  if not is_positive(own_weight) { panic("a ceiling's weights include its own member") }
-  for k, role in case.roles {
-    if k == limit.member or weights[k].is_zero() { continue }
-    if role is not :pull_only or is_negative(weights[k]) {
-      panic("a ceiling's other weights are positive, and on cables")
-    }
-  }
-
-  sum = relations.confirm_fixed_sum(case, weights)
-  ceiling = Fraction(
-    sum.numerator.mul(limit.q.denominator),
-    sum.denominator.mul(own_weight).mul(limit.q.numerator),
-  )
-  if not ceiling.is_at_most(usage) {
-    panic("no forces use more of a limit than the worst ones do")
-  }
-
-  spec exact = ceiling_of(limit, values(weights), sum.value())
-  proof at_most_is_transitive(exact, ceiling.value(), usage.value())
-  prove every forces: AnyForces {
-    if case.is_held_by(forces) { limit.usage_by(forces).is_at_most(usage.value()) }
-  } by {
-    stays_under_ceiling(limit, values(weights), sum.value(), forces)
-    at_most_is_transitive(limit.usage_by(forces), exact, usage.value())
-  }
-}
-
-spec fn ceiling_of(limit: Limit, weights: [Int], sum: Ratio) -> Ratio {
-  Ratio {
-    numerator: sum.numerator * limit.q.denominator.value(),
-    denominator: sum.denominator * (entry(weights, limit.member) * limit.side.sign)
-      * limit.q.numerator.value(),
-  }
-}
-
-proof fn stays_under_ceiling(limit: Limit, weights: [Int], sum: Ratio, forces: AnyForces) {
-  require has_sum(weights, forces, sum), sum.denominator > 0, limit.member < weights.size
-  require every k in 0..weights.size {
-    k == limit.member or entry(weights, k) * entry(forces.numerators, k) >= 0
-  }
-
-  claim limit.usage_by(forces).is_at_most(ceiling_of(limit, weights, sum))
-
-  own = entry(weights, limit.member) * entry(forces.numerators, limit.member)
-  vectors.term_is_at_most_dot(weights, forces.numerators, limit.member)
-  scale = limit.q.numerator.value() * limit.q.denominator.value()
-  prove own * sum.denominator * scale <= sum.numerator * forces.denominator * scale
+  at_ceiling = q.times(limit.q.value().inverse())
+  prove limit.usage_by(forces).is_at_most(at_ceiling)
+  at_most_is_transitive(limit.usage_by(forces), at_ceiling, usage)
 }

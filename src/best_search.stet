@@ -1,23 +1,13 @@
-// Looks for the forces that use the most of a case's limits, and the least. Nothing here is
-// trusted, since the margins module checks the evidence.
+// Looks for the forces that use the least of a case's limits. Nothing here is trusted, since the
+// best_factor module checks the evidence.
 import big { Integer }
-import ./fraction { Fraction }
 import ./integers { one, sum, zero }
 import ./limits { Limit, is_nearly_all }
 import ./mixes { Mixes }
 import ./relations { Relations, Weights }
 import ./simplex { Multipliers, Region, Vector, unit }
-import ./statics { Case, Forces, Side }
+import ./statics { Case, Forces }
 import ./vectors { Sparse, indexes_where }
-
-pub type Worst =
-  | runaway(Forces)  // A locked-in stress that loads a limited member, and lets no cable push.
-  | bounded(Peak)
-
-pub data Peak {
-  forces: Forces,           // They use as much of some limit as any forces use of any.
-  ceilings: List<Weights>,  // For each limit, weights on just its member and some cables.
-}
 
 pub data Best {
   forces: Forces,    // They use the least, and only reach the limits that all such forces do.
@@ -30,44 +20,6 @@ pub data Best {
 // Of all the best forces, these use the least of one limit. The weights are on that limit's member,
 // on others that reach a limit, and on cables that carry nothing.
 pub data Relief { forces: Forces, weights: Weights }
-
-pub fn find_worst(case: Case, relations: Relations, limits: [Limit]) -> Worst {
-  mixes = Mixes(relations)
-  cables = case.cables()
-  var region = Region(cables.map(cable => mixes.terms[cable]), mixes.stress_scales)
-  var worst_mix = copy region.point, highest = Fraction(zero, one), ceilings = List<Weights>()
-  for limit in limits {
-    objective = Sparse(mixes.terms[limit.member].entries.map(term => term.mul_int(limit.side.sign)))
-    multipliers = match region.maximize(objective) {
-      :top(found) => found
-      :endless(mix) => return :runaway(Forces { ..mixes.forces(mix), denominator: one })
-    }
-
-    ceilings.push(ceiling_weights(limit.member, limit.side, cables, multipliers, mixes.terms.size))
-
-    height = Fraction(objective.dot(region.point), region.point[0]).div(limit.q)
-    if not height.is_at_most(highest) {
-      highest = height
-      worst_mix = region.point
-    }
-  }
-
-  :bounded(Peak { forces: mixes.forces(worst_mix), ceilings })
-}
-
-// The multipliers are from maximizing the member's force, with a constraint for each cable.
-pub fn ceiling_weights(
-  member: Size,
-  side: Side,
-  cables: [Size],
-  multipliers: Multipliers,
-  element_count: Size,
-) -> Weights {
-  var weights = List.filled(element_count, zero)
-  for i, cable in cables { weights[cable] = multipliers.constraints[i] }
-  weights[member] = weights[member].add(multipliers.objective.mul_int(side.sign))
-  weights
-}
 
 // The member's q times `slope`, plus `constant`, mustn't be negative.
 type Bound { member: Size, constant: Integer, slope: Integer }
