@@ -21,63 +21,55 @@ pub data Best {
 // on others that reach a limit, and on cables that carry nothing.
 pub data Relief { forces: Forces, weights: Weights }
 
-// The member's q times `slope`, plus `constant`, mustn't be negative.
+// The member's q times `slope`, plus `constant`, is what the bound has to spare. That mustn't be
+// negative.
 type Bound { member: Size, constant: Integer, slope: Integer }
 
-// Here the amount of the base is a variable too, so the loads can grow until the limits stop them.
+// The points at which the loads are as large as the limits allow. A point is a denominator and then
+// a mix, since here the amount of the base is a variable too.
+//
+// No search changes which points these are. Each starts where the last one ended, which saves time,
+// but any start would do.
+type BestPoints {
+  mixes: Mixes,
+  bounds: List<Bound>,  // One for each limit, and then one for each cable, which mustn't push.
+  limit_count: Size,
+  spares: List<Sparse>,  // What each bound has to spare at a point.
+  region: Region,
+}
+
+type LargestLoads =
+  | limited(BestPoints)
+  | unlimited(Forces)  // They hold the case, and load no member toward a limit.
+
 pub fn find_best(case: Case, relations: Relations, limits: [Limit]) -> Best {
-  mixes = Mixes(relations)
+  var points = match raise_loads(case, Mixes(relations), limits) {
+    :limited(found) => found
+    :unlimited(forces) => return Best { forces, weights: [], reliefs: [] }
+  }
+
+  (point, weights) = points.leave_limits()
+  reliefs = points.find_reliefs(point)
+  Best { forces: points.forces_at(point), weights, reliefs }
+}
+
+fn raise_loads(case: Case, take mixes: Mixes, limits: [Limit]) -> LargestLoads {
   bounds = limits.map(limit => bound_for(limit))
     + case.cables().map(cable => Bound { member: cable, constant: zero, slope: one })
 
-  constraints = bounds.map(bound => {
-    Sparse([bound.constant] + mixes.terms[bound.member].entries.map(term => term.mul(bound.slope)))
+  spares = bounds.map(bound => {
+    terms = mixes.terms[bound.member].entries
+    Sparse([bound.constant] + terms.map(term => term.mul(bound.slope)))
   })
 
-  size = relations.stresses.size + 2
-  load = Sparse(unit(1, size))
-  var region = Region(constraints, [mixes.base_denominator] + mixes.stress_scales)
+  var region = Region(spares, [mixes.base_denominator] + mixes.stress_scales)
+  load = Sparse(unit(1, region.point.size))
   if region.maximize(load) is :endless(direction) {
-    return Best { forces: mixes.forces(direction[1..]), weights: [], reliefs: [] }
+    return :unlimited(mixes.forces(direction[1..]))
   }
 
-  // Among the best points, it leaves as many of the limits as it can.
   region.keep_level(load)
-  var point = copy region.point, weights = List<Integer>()
-  loop {
-    spares = constraints[..limits.size].map(constraint => constraint.dot(point))
-    reached = indexes_where(spares, spare => spare.is_zero())
-    room = Sparse(List.filled_by(size, j => sum(reached.map(i => constraints[i].entries[j]))))
-    :top(multipliers) = region.maximize(room) else panic("a member is bounded on both sides")
-    if room.dot(region.point).is_zero() {
-      weights = weights_for(bounds, reached, multipliers, mixes.terms.size)
-      break
-    }
-
-    point = between(point, region.point)
-  }
-
-  // Each limit that's still nearly reached needs a search of its own.
-  var reliefs = List<Relief?>.filled(limits.size, none)
-  for i, constraint in constraints[..limits.size] {
-    spare = constraint.dot(point)
-    allowed = bounds[i].constant.mul(point[0])
-    if spare.is_zero() or not is_nearly_all(allowed.sub(spare), allowed) { continue }
-    :top(multipliers) = region.maximize(constraint) else panic("a member is bounded on both sides")
-    reliefs[i] = Relief {
-      forces: mixes.forces(region.point[1..]),
-      weights: weights_for(bounds, [i], multipliers, mixes.terms.size),
-    }
-  }
-
-  Best { forces: mixes.forces(point[1..]), weights, reliefs }
-}
-
-// The sum of two points is between them, so it only reaches the limits that both do. With
-// denominators of one length, it's near the middle, and so isn't near their other limits either.
-fn between(a: Vector, b: Vector) -> Vector {
-  gap = a[0].magnitude.bit_length() - b[0].magnitude.bit_length()
-  List.filled_by(a.size, j => a[j].shl(max(-gap, 0)).add(b[j].shl(max(gap, 0))))
+  :limited(BestPoints { mixes, bounds, limit_count: limits.size, spares, region })
 }
 
 fn bound_for(limit: Limit) -> Bound {
@@ -85,19 +77,63 @@ fn bound_for(limit: Limit) -> Bound {
   Bound { member: limit.member, constant: limit.q.numerator, slope }
 }
 
-// The objective was the sum of the bounds that were reached, so each has its multiplier too.
-fn weights_for(
-  bounds: [Bound],
-  reached: [Size],
-  multipliers: Multipliers,
-  element_count: Size,
-) -> Weights {
-  var weights = List.filled(element_count, zero)
-  for i, bound in bounds {
+// Returns a point that only reaches the limits that all of them do, and weights that show it.
+fn BestPoints.leave_limits(edit self) -> (Vector, Weights) {
+  var point = copy @region.point
+  loop {
+    reached = indexes_where(@spares[..@limit_count], spare => spare.dot(point).is_zero())
+    multipliers = @maximize_spare(reached)
+    if reached.all(i => @spares[i].dot(@region.point).is_zero()) {
+      return (point, @weights_for(reached, multipliers))
+    }
+
+    point = between(point, @region.point)
+  }
+}
+
+// Each limit that the point nearly reaches, but not quite, needs a search of its own.
+fn BestPoints.find_reliefs(edit self, point: Vector) -> List<Relief?> {
+  var reliefs = List<Relief?>.filled(@limit_count, none)
+  for i in 0..@limit_count {
+    spare = @spares[i].dot(point)
+    allowed = @bounds[i].constant.mul(point[0])
+    if spare.is_zero() or not is_nearly_all(allowed.sub(spare), allowed) { continue }
+    multipliers = @maximize_spare([i])
+    reliefs[i] = Relief {
+      forces: @forces_at(@region.point),
+      weights: @weights_for([i], multipliers),
+    }
+  }
+
+  reliefs
+}
+
+// Moves to a point at which the chosen bounds have the most to spare between them.
+fn BestPoints.maximize_spare(edit self, chosen: [Size]) -> Multipliers {
+  total = List.filled_by(@region.point.size, j => sum(chosen.map(i => @spares[i].entries[j])))
+  :top(multipliers) =
+    @region.maximize(Sparse(total)) else panic("a member is bounded on both sides")
+  multipliers
+}
+
+// The multipliers are from `maximize_spare`. Each chosen bound was a part of its objective, and so
+// has the objective's multiplier as well as its own.
+fn BestPoints.weights_for(self, chosen: [Size], multipliers: Multipliers) -> Weights {
+  var weights = List.filled(@mixes.terms.size, zero)
+  for i, bound in @bounds {
     multiplier =
-      multipliers.constraints[i].add(if reached.has(i) { multipliers.objective } else { zero })
+      multipliers.constraints[i].add(if chosen.has(i) { multipliers.objective } else { zero })
     weights[bound.member] = weights[bound.member].sub(multiplier.mul(bound.slope))
   }
 
   weights
+}
+
+fn BestPoints.forces_at(self, point: Vector) -> Forces { @mixes.forces(point[1..]) }
+
+// The sum of two points is between them, so it only reaches the limits that both do. With
+// denominators of one length, it's near the middle, and so isn't near their other limits either.
+fn between(a: Vector, b: Vector) -> Vector {
+  gap = a[0].magnitude.bit_length() - b[0].magnitude.bit_length()
+  List.filled_by(a.size, j => a[j].shl(max(-gap, 0)).add(b[j].shl(max(gap, 0))))
 }
