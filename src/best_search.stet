@@ -1,5 +1,5 @@
 // Looks for the forces that use the least of a case's limits. Nothing here is trusted, since the
-// best_factor module checks the evidence.
+// best_factor and limited_by modules check the evidence.
 import big { Integer }
 import ./integers { one, sum, zero }
 import ./limits { Limit, is_nearly_all }

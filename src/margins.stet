@@ -1,9 +1,10 @@
 // The factors on the loads that a case's limits allow. They're made only from evidence that passes
 // an exact check, so that a bug in the search can't give a wrong margin.
-import ./best_factor { confirm_best }
-import ./best_search { find_best }
+import ./best_factor { confirm_best_factor }
+import ./best_search { Best, find_best }
 import ./equations { AnyForces }
 import ./fraction { Fraction, Ratio }
+import ./limited_by { confirm_limited_by }
 import ./limits { Limit, are_kept }
 import ./relations { Relations }
 import ./statics { Case }
@@ -40,8 +41,13 @@ pub spec fn can_be_within(case: Case, limits: [Limit], factor: Ratio) -> Bool {
   any forces: AnyForces { case.is_held_by(forces) and are_kept(limits, forces, factor) }
 }
 
-// In all such forces, the member carries at least 0.999999 of one of its limits.
-pub spec fn is_limiting(case: Case, limits: [Limit], factor: Ratio, member: Int) -> Bool {
+pub spec fn limiting_members(case: Case, limits: [Limit], factor: Ratio) -> [Int] {
+  range_list(0, case.roles.size).filter(k => is_limiting(case, limits, factor, k))
+}
+
+// In all forces that hold the case within every limit, the member carries at least 0.999999 of one
+// of its limits.
+spec fn is_limiting(case: Case, limits: [Limit], factor: Ratio, member: Int) -> Bool {
   any limit in limits {
     limit.member == member and is_always_near(case, limits, factor, limit)
   }
@@ -60,16 +66,16 @@ pub spec fn Margins.is_true_of(self, case: Case, limits: [Limit]) -> Bool {
 }
 
 pub spec fn AtBest.is_true_of(self, case: Case, limits: [Limit]) -> Bool {
-  (every factor: Ratio {
-    if factor.is_positive() {
-      can_be_within(case, limits, factor) == @factor.allows(factor)
-    }
-  })
-    and match @factor {
-      :up_to(largest) => @limited_by
-        == range_list(0, case.roles.size).filter(k => is_limiting(case, limits, largest.value(), k))
-      :unlimited => @limited_by.is_empty()
-    }
+  is_best_factor(case, limits, @factor) and match @factor {
+    :up_to(largest) => @limited_by == limiting_members(case, limits, largest.value())
+    :unlimited => @limited_by.is_empty()
+  }
+}
+
+pub spec fn is_best_factor(case: Case, limits: [Limit], best: Factor) -> Bool {
+  every factor: Ratio {
+    if factor.is_positive() { can_be_within(case, limits, factor) == best.allows(factor) }
+  }
 }
 
 pub spec fn is_sure_factor(case: Case, limits: [Limit], sure: Factor?) -> Bool {
@@ -113,4 +119,13 @@ pub fn find_margins(case: Case, relations: Relations, limits: [Limit]) -> Margin
     sure: confirm_sure(case, relations, limits, find_worst(case, relations, limits)),
     best: confirm_best(case, relations, limits, find_best(case, relations, limits)),
   }
+}
+
+fn confirm_best(case: Case, relations: Relations, limits: [Limit], best: Best) -> AtBest {
+  proved require relations.is_true_of(case)
+  claim result.is_true_of(case, limits)
+
+  factor = confirm_best_factor(case, relations, limits, best)
+  :up_to(largest) = factor else return AtBest { factor, limited_by: [] }
+  AtBest { factor, limited_by: confirm_limited_by(case, relations, limits, best, largest) }
 }

@@ -1,6 +1,6 @@
 import big { Integer }
 import sim
-import ./best_search { Best, Relief }
+import ./best_search { Relief }
 import ./capacities { limits_of }
 import ./integers { one }
 import ./samples {
