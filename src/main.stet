@@ -5,6 +5,7 @@ import system
 import ./analysis { is_right_verdict, is_sound }
 import ./capacities { limits_of }
 import ./model_file { Mistake }
+import ./structure { Structure }
 import ./survey
 
 // Solves a pin-jointed structure exactly, first whole and then without each member.
@@ -45,36 +46,39 @@ fn explain(mistake: Mistake) -> Text {
   }
 }
 
+type Mode = report | summary | strength | peak
+
+fn Options.mode(self) -> Mode {
+  // main's claims rely on this, so it has one of its own.
+  claim (result is :summary) == @summary
+    and (result is :strength) == @strength
+    and (result is :peak) == @peak
+
+  if @strength { return :strength }
+  if @peak { return :peak }
+  if @summary { :summary } else { :report }
+}
+
+// The exit code for a model that was read, if nothing that's printed is lost.
+spec fn exit_code_for(mode: Mode, structure: Structure) -> Int {
+  match mode {
+    :strength if not structure.has_capacity() => 2
+    :peak if not structure.has_cable() => 2
+    :strength => if is_sound(structure, limits_of(structure)) { 0 } else { 1 }
+    :report | :summary | :peak => if is_right_verdict(structure, none, :stands) { 0 } else { 1 }
+  }
+}
+
 fn main() -> u8 {
-  // Unless the report is lost, it exits with 0 if the model stands, and with 1 if it doesn't.
+  // It exits with that code, or with 3 if it had a report and couldn't write it.
   claim every cli.read<Options> returned asked {
     every model_file.parse(_) returned structure {
-      asked.strength
-        or (asked.peak and not structure.has_cable())
-        or result == 3
-        or result == if is_right_verdict(structure, none, :stands) { 0 } else { 1 }
+      code = exit_code_for(asked.mode(), structure)
+      result == code or (result == 3 and code != 2)
     }
   }
 
-  // With --strength, it also has to be within its limits, and it's refused if it has none.
-  claim every cli.read<Options> returned asked {
-    every model_file.parse(_) returned structure {
-      if asked.strength and structure.has_capacity() {
-        result == 3 or result == if is_sound(structure, limits_of(structure)) { 0 } else { 1 }
-      } else if asked.strength {
-        result == 2
-      }
-    }
-  }
-
-  // With --peak, it's refused if it has no cable.
-  claim every cli.read<Options> returned asked {
-    every model_file.parse(_) returned structure {
-      if asked.peak and not structure.has_cable() { result == 2 }
-    }
-  }
-
-  // However it's run, it only exits with 0 if the model stands.
+  // The harm to rule out, whatever `exit_code_for` says: it only exits with 0 if the model stands.
   claim every model_file.parse(_) returned structure {
     result != 0 or is_right_verdict(structure, none, :stands)
   }
@@ -83,12 +87,14 @@ fn main() -> u8 {
   // ends the program itself, so main doesn't return.
   claim if result <= 1 {
     any cli.read<Options> returned asked {
-      if asked.strength {
-        any survey.check_strength(_) returned findings { io.printed() == findings.report }
-      } else if asked.peak {
-        any survey.find_peaks(_) returned findings { io.printed() == findings.report }
-      } else {
-        any survey.run(_, _) returned findings { io.printed() == findings.report }
+      match asked.mode() {
+        :report | :summary => any survey.run(_, _) returned findings {
+          io.printed() == findings.report
+        }
+        :strength => any survey.check_strength(_) returned findings {
+          io.printed() == findings.report
+        }
+        :peak => any survey.find_peaks(_) returned findings { io.printed() == findings.report }
       }
     }
   }
@@ -116,26 +122,25 @@ fn main() -> u8 {
     return io.report(2, "struts: {system.unquoted_line(explain(mistake))}")
   }
 
-  if options.strength {
-    if not structure.has_capacity() {
-      return io.report(2, "struts: --strength needs a capacity, but the model has none")
+  mode = options.mode()
+  match mode {
+    :report | :summary => {
+      findings = survey.run(structure, is_summary_only: mode is :summary)
+      finish(findings.report, findings.whole is :stands)
     }
-
-    findings = survey.check_strength(structure)
-    return finish(findings.report, findings.is_sound)
-  }
-
-  if options.peak {
-    if not structure.has_cable() {
-      return io.report(2, "struts: --peak needs a cable, but the model has none")
+    :strength if not structure.has_capacity() =>
+      io.report(2, "struts: --strength needs a capacity, but the model has none")
+    :strength => {
+      findings = survey.check_strength(structure)
+      finish(findings.report, findings.is_sound)
     }
-
-    findings = survey.find_peaks(structure)
-    return finish(findings.report, findings.whole is :stands)
+    :peak if not structure.has_cable() =>
+      io.report(2, "struts: --peak needs a cable, but the model has none")
+    :peak => {
+      findings = survey.find_peaks(structure)
+      finish(findings.report, findings.whole is :stands)
+    }
   }
-
-  findings = survey.run(structure, is_summary_only: options.summary)
-  finish(findings.report, findings.whole is :stands)
 }
 
 // Prints the report, and returns the exit code.
