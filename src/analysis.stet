@@ -26,11 +26,6 @@ pub fn Analysis.new(take structure: Structure) -> Analysis {
   Analysis { structure, whole, tableau }
 }
 
-// The joints balance, no cable pushes, and the removed member carries nothing.
-spec fn Analysis.is_held_by(self, forces: AnyForces, removed: Size?) -> Bool {
-  @structure.is_held_without(removed, forces)
-}
-
 // What each verdict means. Just one of them is right for any structure.
 pub spec fn is_right_verdict(structure: Structure, removed: Size?, verdict: Verdict) -> Bool {
   match verdict {
@@ -42,27 +37,53 @@ pub spec fn is_right_verdict(structure: Structure, removed: Size?, verdict: Verd
 
 pub spec fn is_right_outcome(structure: Structure, removed: Size?, outcome: Outcome) -> Bool {
   is_right_verdict(structure, removed, outcome.verdict()) and any case: Case {
-    structure.has_case(case, removed) and outcome.is_true_of(case)
+    structure.has_case(case, removed)
+      and is_held_alike(structure, removed, case)
+      and outcome.is_true_of(case)
+  }
+}
+
+// The forces that hold the case are just those with no cable pushing, and nothing in the removed
+// one.
+spec fn is_held_alike(structure: Structure, removed: Size?, case: Case) -> Bool {
+  case.roles.size == structure.elements.size and every forces: AnyForces {
+    case.is_held_by(forces) == structure.is_held_without(removed, forces)
   }
 }
 
 pub fn Analysis.solve(self, removed: Size?) -> Outcome {
-  claim result.is_true_of(@case(removed))
   claim is_right_outcome(@structure, removed, result)
 
+  // This says which case that is, for the callers that go on to work with it.
+  claim result.is_true_of(@case(removed))
+
+  var tableau = copy @tableau
+  if removed is some(member) { tableau.remove(member) }
+  case = @case(removed)
+  proof @structure.moves_as_its_case_does(case, removed)
+  confirm(case, find_evidence(tableau))
+}
+
+// The chief promises, spelled out. They all follow from `is_right_outcome`, and so hold of whatever
+// `solve` returns. They're here so that a slip in that definition can't quietly weaken them.
+pub proof fn right_outcome_keeps_promises(structure: Structure, removed: Size?, outcome: Outcome) {
+  require is_right_outcome(structure, removed, outcome)
+
   // It only falls if no forces could hold it.
-  claim if result is :falls(_) {
-    every forces: AnyForces { not @is_held_by(forces, removed) }
+  claim if outcome is :falls(_) {
+    every forces: AnyForces { not structure.is_held_without(removed, forces) }
   }
 
-  // Otherwise, some forces do hold it.
-  claim if result is :balances(solution) { @is_held_by(solution.relations.base.value(), removed) }
+  // Otherwise, the forces that the relations start from do hold it.
+  claim if outcome is :balances(solution) {
+    structure.is_held_without(removed, solution.relations.base.value())
+  }
 
   // No value is invented: whatever holds the structure agrees with each one that's given.
-  claim if result is :balances(solution) {
+  claim if outcome is :balances(solution) {
     every element, force in solution.forces {
       every forces: AnyForces {
-        if force is :determined(value) and @is_held_by(forces, removed) {
+        if force is :determined(value) and structure.is_held_without(removed, forces) {
           value.equals(entry(forces.numerators, element), forces.denominator)
         }
       }
@@ -70,20 +91,16 @@ pub fn Analysis.solve(self, removed: Size?) -> Outcome {
   }
 
   // No cable is ever shown in compression.
-  claim if result is :balances(solution) {
-    every k, element in @structure.elements {
+  claim if outcome is :balances(solution) {
+    every k, element in structure.elements {
       if element.is_cable() and solution.forces[k] is :determined(value) { not value.is_negative() }
     }
   }
 
   // It only stands if no joint can move freely.
-  claim if result.verdict() is :stands { result is :balances(_) and @case(removed).is_rigid() }
-
-  var tableau = copy @tableau
-  if removed is some(member) { tableau.remove(member) }
-  case = @case(removed)
-  proof @structure.moves_as_its_case_does(case, removed)
-  confirm(case, find_evidence(tableau))
+  claim if outcome.verdict() is :stands {
+    outcome is :balances(_) and not structure.can_move(removed)
+  }
 }
 
 // A case has margins unless it falls.
@@ -99,14 +116,6 @@ pub spec fn is_right_rating(structure: Structure, limits: [Limit], rating: Ratin
           and is_right_strength(case, limits, margins.strength())
       }
     }
-}
-
-// The forces that hold the case are just those with no cable pushing, and nothing in the removed
-// one.
-spec fn is_held_alike(structure: Structure, removed: Size?, case: Case) -> Bool {
-  case.roles.size == structure.elements.size and every forces: AnyForces {
-    case.is_held_by(forces) == structure.is_held_without(removed, forces)
-  }
 }
 
 // The whole structure stands, and all forces that hold it are within every limit.
@@ -215,7 +224,9 @@ pub fn Analysis.peak_without(self, removed: Size) -> PeakCase {
 
 fn Analysis.case(self, removed: Size?) -> Case {
   claim @structure.has_case(result, removed)
-  claim every forces: AnyForces { result.is_held_by(forces) == @is_held_by(forces, removed) }
+  claim every forces: AnyForces {
+    result.is_held_by(forces) == @structure.is_held_without(removed, forces)
+  }
 
   var case = @whole
   if removed is some(member) { case.roles[member] = :absent }
