@@ -7,13 +7,13 @@ pub const one = Integer.from_int(1)
 pub fn is_positive(number: Integer) -> Bool {
   claim result == (number.value() > 0)
 
-  number.compare(Integer.from_int(0)) > 0
+  number.compare(zero) > 0
 }
 
 pub fn is_negative(number: Integer) -> Bool {
   claim result == (number.value() < 0)
 
-  number.compare(Integer.from_int(0)) < 0
+  number.compare(zero) < 0
 }
 
 pub fn squared(number: Integer) -> Integer { number.mul(number) }

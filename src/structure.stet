@@ -2,7 +2,7 @@
 import big { Integer }
 import ./equations { AnyForces, Equations }
 import ./fraction { Fraction, Ratio }
-import ./integers { squared }
+import ./integers { squared, zero }
 import ./statics { AnyMotion, Case, Role }
 import ./vectors { Sparse, entry, values }
 
@@ -189,7 +189,7 @@ fn Structure.coefficient(self, element: Size, joint: Size, axis: Size) -> Intege
     :member(member) if member.from == joint => @span(member, axis)
     :member(member) if member.to == joint => @span(member, axis).neg()
     :support(support) if support == Support { joint, axis } => @denominator
-    else => Integer.from_int(0)
+    else => zero
   }
 }
 
@@ -209,7 +209,7 @@ pub fn Structure.squared_length(self, member: Member) -> Fraction {
   claim @true_squared_length(member).is_at_most(result.value())
   claim result.value().is_at_most(@true_squared_length(member))
 
-  var total = Integer.from_int(0)
+  var total = zero
   for axis in 0..@dimensions {
     invariant total.value() == range_list(0, axis).sum(done => @squared_span(member, done))
 

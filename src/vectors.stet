@@ -88,6 +88,8 @@ pub fn Sparse.dot(self, other: [Integer]) -> Integer {
 
   spec a = values(@entries)
   spec b = values(other)
+
+  // Copying the constant `zero` costs more than making one, and this is called very often.
   var total = Integer.from_int(0)
   for done, index in @nonzero {
     invariant total.value() == @nonzero[..done].sum(i => entry(a, i) * entry(b, i))
