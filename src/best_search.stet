@@ -81,11 +81,11 @@ fn bound_for(limit: Limit) -> Bound {
 fn BestPoints.leave_limits(edit self) -> (Vector, Weights) {
   var point = copy @region.point
   loop {
-    reached = indexes_where(@spares[..@limit_count], spare => spare.dot(point).is_zero())
-    multipliers = @maximize_spare(reached)
-    if reached.all(i => @spares[i].dot(@region.point).is_zero()) {
-      return (point, @weights_for(reached, multipliers))
-    }
+    to_spare = @spares[..@limit_count].map(spare => spare.dot(point))
+    reached = indexes_where(to_spare, amount => amount.is_zero())
+    total = Sparse(List.filled_by(point.size, j => sum(reached.map(i => @spares[i].entries[j]))))
+    multipliers = maximize_spare(edit @region, total)
+    if total.dot(@region.point).is_zero() { return (point, @weights_for(reached, multipliers)) }
 
     point = between(point, @region.point)
   }
@@ -98,7 +98,7 @@ fn BestPoints.find_reliefs(edit self, point: Vector) -> List<Relief?> {
     spare = @spares[i].dot(point)
     allowed = @bounds[i].constant.mul(point[0])
     if spare.is_zero() or not is_nearly_all(allowed.sub(spare), allowed) { continue }
-    multipliers = @maximize_spare([i])
+    multipliers = maximize_spare(edit @region, @spares[i])
     reliefs[i] = Relief {
       forces: @forces_at(@region.point),
       weights: @weights_for([i], multipliers),
@@ -108,16 +108,14 @@ fn BestPoints.find_reliefs(edit self, point: Vector) -> List<Relief?> {
   reliefs
 }
 
-// Moves to a point at which the chosen bounds have the most to spare between them.
-fn BestPoints.maximize_spare(edit self, chosen: [Size]) -> Multipliers {
-  total = List.filled_by(@region.point.size, j => sum(chosen.map(i => @spares[i].entries[j])))
-  :top(multipliers) =
-    @region.maximize(Sparse(total)) else panic("a member is bounded on both sides")
+// Moves to a point that has the most to spare, of one bound or of several together.
+fn maximize_spare(edit region: Region, spare: Sparse) -> Multipliers {
+  :top(multipliers) = region.maximize(spare) else panic("a member is bounded on both sides")
   multipliers
 }
 
-// The multipliers are from `maximize_spare`. Each chosen bound was a part of its objective, and so
-// has the objective's multiplier as well as its own.
+// The multipliers are from maximizing what the chosen bounds have to spare between them. So each of
+// those has the objective's multiplier, as well as its own.
 fn BestPoints.weights_for(self, chosen: [Size], multipliers: Multipliers) -> Weights {
   var weights = List.filled(@mixes.terms.size, zero)
   for i, bound in @bounds {

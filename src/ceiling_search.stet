@@ -27,7 +27,8 @@ pub fn CeilingSearch.new(take mixes: Mixes, take cables: List<Size>) -> CeilingS
 pub fn CeilingSearch.mix(self) -> Vector { @region.point }
 
 pub fn CeilingSearch.climb(edit self, member: Size, side: Side) -> Reach {
-  carried = Sparse(@mixes.terms[member].entries.map(term => term.mul_int(side.sign)))
+  terms = @mixes.terms[member]
+  carried = if side is :pull { terms } else { Sparse(terms.entries.map(term => term.neg())) }
   match @region.maximize(carried) {
     :endless(direction) => :endless(direction)
     :top(multipliers) => :ceiling(Ceiling {

@@ -58,6 +58,14 @@ pub fn is_nearly_all(part: Integer, whole: Integer) -> Bool {
   part.mul_int(1_000_000).compare(whole.mul_int(999_999)) >= 0
 }
 
+// Whether this q would use at most that share of the limit. It saves reducing a fraction.
+pub fn Limit.is_usage_at_most(self, q: Fraction, share: Fraction) -> Bool {
+  claim result == q.value().times(@q.value().inverse()).is_at_most(share.value())
+
+  carried = q.numerator.mul(@q.denominator).mul(share.denominator)
+  carried.compare(q.denominator.mul(@q.numerator).mul(share.numerator)) <= 0
+}
+
 fn Limit.usage(self, forces: Forces) -> Fraction {
   proved require forces.denominator.value() > 0
   claim result.value().is_at_most(@usage_by(forces.value()))

@@ -2,7 +2,7 @@
 import ./ceiling_search { Ceiling }
 import ./ceilings { confirm_ceiling }
 import ./equations { AnyForces }
-import ./fraction { Fraction, Ratio, at_most_is_transitive, equal_ratios_compare_alike }
+import ./fraction { Fraction, Ratio, at_most_is_transitive }
 import ./integers { is_negative, is_positive }
 import ./limits { Limit, highest_usage }
 import ./margins { Factor, is_always_within, is_sure_factor }
@@ -79,13 +79,10 @@ fn confirm_usage(
   claim never_passes(case, limit, usage.value())
 
   confirm_ceiling(case, relations, limit.member, limit.side, ceiling)
-  at_ceiling = ceiling.q.div(limit.q)
-  if not at_ceiling.is_at_most(usage) {
+  if not limit.is_usage_at_most(ceiling.q, usage) {
     panic("no forces use more of a limit than the worst ones do")
   }
 
-  spec exact = ceiling.q.value().times(limit.q.value().inverse())
-  proof equal_ratios_compare_alike(at_ceiling.value(), exact, usage.value())
   prove every forces: AnyForces {
     if case.is_held_by(forces) { limit.usage_by(forces).is_at_most(usage.value()) }
   } by {
@@ -155,6 +152,9 @@ proof fn usage_grows_with_q(limit: Limit, forces: AnyForces, q: Ratio, usage: Ra
   claim limit.usage_by(forces).is_at_most(usage)
 
   at_ceiling = q.times(limit.q.value().inverse())
+  more = limit.side.q_in(forces, limit.member).numerator * q.denominator
+    - q.numerator * forces.denominator
+  prove more * (limit.q.numerator.value() * limit.q.denominator.value()) <= 0
   prove limit.usage_by(forces).is_at_most(at_ceiling)
   at_most_is_transitive(limit.usage_by(forces), at_ceiling, usage)
 }

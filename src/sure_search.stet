@@ -26,9 +26,8 @@ pub fn find_worst(case: Case, relations: Relations, limits: [Limit]) -> Worst {
       :endless(mix) => return :runaway(Forces { ..search.mixes.forces(mix), denominator: one })
     }
 
-    usage = ceiling.q.div(limit.q)
-    if not usage.is_at_most(highest) {
-      highest = usage
+    if not limit.is_usage_at_most(ceiling.q, highest) {
+      highest = ceiling.q.div(limit.q)
       worst_mix = search.mix()
     }
 
