@@ -53,11 +53,12 @@ pub fn confirm_best_factor(
   :up_to(largest)
 }
 
-// The best forces hold the case, no stress changes their weighted sum, and at this factor every
-// element is fully used.
+// The best forces hold the case, and no stress changes their weighted sum. At this factor they're
+// within the limits, and every element is fully used.
 pub spec fn uses_all_fully(case: Case, limits: [Limit], best: Best, factor: Ratio) -> Bool {
   weights = values(best.weights)
   case.is_held_by(best.forces.value())
+    and are_kept(limits, best.forces.value(), factor)
     and weights.size == case.roles.size
     and (any sum: Ratio { is_fixed_sum(case, weights, sum) })
     and every k in 0..weights.size {
