@@ -95,7 +95,6 @@ proof fn less_is_safe(q: Ratio, limit: Ratio, squared_length: Ratio, force: Rati
   claim is_safe(q, squared_length, force)
 
   if squared_length.numerator > 0 {
-    prove q.squared().is_at_most(limit.squared())
     prove q.squared().times(squared_length).is_at_most(limit.squared().times(squared_length))
   }
 }

@@ -217,7 +217,6 @@ fn confirm_under(
       squared_force(structure, forces, cable).is_at_most(square.value())
     }
   } by {
-    prove Side.pull.q_in(forces, cable).is_at_most(ceiling.q.value())
     force_grows_with_q(Side.pull.q_in(forces, cable), ceiling.q.value(), length)
   }
 }

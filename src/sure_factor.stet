@@ -156,5 +156,4 @@ proof fn usage_grows_with_q(limit: Limit, forces: AnyForces, q: Ratio, usage: Ra
     - q.numerator * forces.denominator
   prove more * (limit.q.numerator.value() * limit.q.denominator.value()) <= 0
   prove limit.usage_by(forces).is_at_most(at_ceiling)
-  at_most_is_transitive(limit.usage_by(forces), at_ceiling, usage)
 }
