@@ -6,7 +6,8 @@ With the argument "all", it tries their lines in other orders too.
 import re
 import sys
 
-from cable_models import arch, orders, roof, timed_run
+from cable_models import arch, orders, roof
+from program import run
 
 ORDERS = ["as written", "reversed", "sorted", "shuffled"] if sys.argv[1:] == ["all"] else ["as written"]
 
@@ -20,7 +21,7 @@ def check(model, exit_code, verdict_without):
             ("--summary", r"  (?:bar|cable) (\S+) +([A-Z]+)", [name for _, name in members]),
             ("--peak", r"  without (\S+) +([A-Z]+)", [name for kind, name in members if kind == "cable"]),
         ]:
-            code, output, seconds = timed_run(lines, option)
+            code, output, seconds = run("\n".join(lines), option, is_timed=True)
             print(f"{len(members)} members, {order}, {option}: {seconds:.1f} s")
             assert code == exit_code
             assert re.findall(row, output) == [(name, verdict_without(name)) for name in names]

@@ -1,8 +1,8 @@
 #!/usr/bin/env python3
 """Reads back the reports for stayed bridges, in which nearly every force is a relation."""
-from plain_peak import check_row, read_peaks
 from plain_statics import Model
 from report_check import check_bar_verdict, check_report
+from table_check import check_peak_row, read_peaks
 
 PANELS = 16
 PYLONS = [4, 12]
@@ -43,4 +43,4 @@ for is_trussed, extra, expected in [
 
     # The plain linear programs are slow too, so this only tries every sixth row of the peak table.
     for cable, row in list(read_peaks(model).items())[::6]:
-        check_row(model.without(cable), row)
+        check_peak_row(model.without(cable), row)

@@ -1,8 +1,5 @@
-"""Large models with many spare cables, and ways to time them with their lines in other orders."""
-import os
+"""Large models with many spare cables, and other orders for their lines."""
 import random
-import resource
-import subprocess
 from math import cos, pi, sin, sqrt
 
 
@@ -42,22 +39,3 @@ def orders(lines):
     lines = list(lines)
     shuffled = random.Random(1).sample(lines, len(lines))
     return {"as written": lines, "reversed": lines[::-1], "sorted": sorted(lines), "shuffled": shuffled}
-
-
-def timed_run(lines, *options):
-    """Returns the exit code, the output, and the seconds that it took on all cores together.
-
-    Other scripts run beside this one, so the clock would be no measure. It stops the program at the
-    equal of 30 seconds on four cores.
-    """
-    before = os.times().children_user
-    result = subprocess.run(
-        [os.environ["PROGRAM"], *options],
-        input="\n".join(lines),
-        capture_output=True,
-        text=True,
-        preexec_fn=lambda: resource.setrlimit(resource.RLIMIT_CPU, (120, 120)),
-    )
-    assert result.returncode >= 0, f"{options} was stopped, after using too much time"
-    assert result.stderr == "", result.stderr
-    return result.returncode, result.stdout, os.times().children_user - before

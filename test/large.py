@@ -3,9 +3,9 @@
 import random
 import sys
 
-from plain_peak import read_peaks
 from plain_statics import Model
-from report_check import check_bar_verdict, check_report, run
+from report_check import check_bar_verdict, check_report, read_report
+from table_check import read_peaks
 
 CORNERS = [(0, 0), (4, 0), (4, 4), (0, 4)]
 
@@ -39,7 +39,7 @@ for bar in model.bars()[:2] + model.bars()[-2:]:
     check_bar_verdict(model, bar, verdicts[bar])
 
 # A story adds 16 members and 12 equations.
-_, ((_, _, whole), *removals), _ = run(model)
+_, ((_, _, whole), *removals), _ = read_report(model)
 assert len(removals) == 8 * stories and whole.count("Locked-in stress") == 4 * stories
 
 # Unless it falls, the crossed cables in the other stories can still be tightened against the bars.

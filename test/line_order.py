@@ -7,7 +7,8 @@ import random
 import re
 import sys
 
-from cable_models import arch, orders, roof, timed_run
+from cable_models import arch, orders, roof
+from program import run
 
 MOST_SLOWDOWN = 4  # How many times as long as the quickest order the slowest may take.
 NOISE = 1  # Seconds that it may take on top of that.
@@ -41,7 +42,7 @@ def verdicts_and_forces(report):
 def check(name, lines, options, read):
     answers, seconds = [], {}
     for order, reordered in orders(lines).items():
-        exit_code, output, seconds[order] = timed_run(reordered, *options)
+        exit_code, output, seconds[order] = run("\n".join(reordered), *options, is_timed=True)
         answers.append((exit_code, read(output)))
     print(name, *options, {order: round(taken, 1) for order, taken in seconds.items()})
     assert all(answer == answers[0] for answer in answers), "the order changed an answer"

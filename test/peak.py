@@ -4,9 +4,9 @@ import random
 import sys
 from collections import Counter
 
-from plain_peak import check_row, read_peaks
 from plain_statics import Model, is_cable
 from random_models import random_frame, random_hanger, random_model
+from table_check import check_peak_row, read_peaks
 
 
 def with_lamp(model, weight):
@@ -27,7 +27,7 @@ for make_model, share in [(random_model, 1), (random_hanger, 4), (random_lit_han
         if not any(map(is_cable, model.columns)):
             continue
         try:
-            seen.update(check_row(model.without(cable), row) for cable, row in read_peaks(model).items())
+            seen.update(check_peak_row(model.without(cable), row) for cable, row in read_peaks(model).items())
         except Exception:
             print(f"The table is wrong for this model:\n{model.text}")
             raise

@@ -41,6 +41,16 @@ class Model:
     def bars(self):
         return [name for name in self.columns if name.startswith("bar")]
 
+    def balance(self, load_factor=None):
+        """For each row, the sum that has to be zero. Its load is the constant, under None, unless
+        `load_factor` names an unknown that multiplies the loads.
+        """
+        return [
+            {name: column[row] for name, column in self.columns.items() if row in column}
+            | {load_factor: self.loads[row]}
+            for row in self.rows
+        ]
+
     def without(self, member):
         kept = [line for line in self.text.splitlines() if line.split()[:2] != member.split()]
         return Model("\n".join(kept))

@@ -2,14 +2,13 @@
 
 That covers the reading of a model and the writing of a report, which the proofs don't.
 """
-import os
 import re
-import subprocess
 from fractions import Fraction
 
 from plain_statics import (
     at_joint, can_all_be_positive, dot, eliminate, is_balanced, is_cable, rank, vector,
 )
+from program import run
 
 WHOLE_CONCLUSIONS = {
     "STANDS": "The whole structure stands.",
@@ -150,20 +149,18 @@ def check_section(model, verdict, body):
         check_solution(model, verdict, paragraphs)
 
 
-def run(model, *options):
+def read_report(model, *options):
     """Returns the exit code, each section's removed member, verdict and text, and the summary."""
-    command = [os.environ["PROGRAM"], *options]
-    result = subprocess.run(command, input=model.text, capture_output=True, text=True)
-    assert result.stderr == "", result.stderr
-    details, summary = result.stdout.split("== Summary ==\n\n")
+    exit_code, report, _ = run(model.text, *options)
+    details, summary = report.split("== Summary ==\n\n")
     section = r"== (?:Whole structure|Without (.*)): (\w+) ==\n((?:(?!==).*\n)*)"
-    return result.returncode, re.findall(section, details), summary
+    return exit_code, re.findall(section, details), summary
 
 
 def check_report(model):
     """Returns the verdict without each member. The whole structure's is under the empty name."""
-    exit_code, sections, summary = run(model)
-    assert run(model, "--summary") == (exit_code, [], summary)
+    exit_code, sections, summary = read_report(model)
+    assert read_report(model, "--summary") == (exit_code, [], summary)
     assert [removed for removed, _, _ in sections] == ["", *filter(is_cable, model.columns)]
 
     verdicts = {"": sections[0][1]}
@@ -183,6 +180,6 @@ def check_report(model):
 def check_bar_verdict(model, bar, verdict):
     """A bar's removal has no section, so this gets one from a model that never had the bar."""
     smaller = model.without(bar)
-    _, ((_, afresh, body), *_), _ = run(smaller)
+    _, ((_, afresh, body), *_), _ = read_report(smaller)
     check_section(smaller, afresh, body)
     assert verdict == afresh

@@ -5,9 +5,9 @@ import sys
 from collections import Counter
 
 from plain_statics import Model, is_cable
-from plain_strength import plain_margins, read_strength
+from plain_strength import plain_margins
 from random_models import random_chain, random_frame, random_hanger, random_model
-
+from table_check import read_strength
 
 ROUND_FORCES = ["1", "2", "2", "5/2", "5", "10"]
 

@@ -4,7 +4,8 @@ import random
 import time
 
 from plain_statics import Model, is_cable
-from plain_strength import plain_margins, read_strength
+from plain_strength import plain_margins
+from table_check import read_strength
 
 PANELS = 22
 
