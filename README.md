@@ -237,7 +237,7 @@ the model without that bar.
 |-|-|-|
 | read_back.py | 300 random ones of up to 5 joints, and 30 of 7 to 12 | all |
 | bridge.py | four stayed bridges, of 36 to 84 members | all in two, and every eleventh in the others |
-| large.py | an irregular tower in space, of 96 members | four |
+| tower.py | an irregular tower in space, of 96 members | four |
 
 Two more work out the strength table again, by plain linear programs in the members' own forces.
 

@@ -14,7 +14,7 @@ MOST_SLOWDOWN = 4  # How many times as long as the quickest order the slowest ma
 NOISE = 1  # Seconds that it may take on top of that.
 
 
-def with_capacities(lines, rng):
+def with_a_few_capacities(lines, rng):
     """Only some members get one, since the sure factor takes a search for each."""
     for line in lines:
         yield line
@@ -57,7 +57,7 @@ for seed in range(int(sys.argv[1]) if sys.argv[1:] else 2):
         (f"arch({panels}, {reach}, {is_circular})", arch(panels, reach, is_circular)),
         (f"roof({joints})", roof(joints)),
     ]:
-        lines = list(with_capacities(model, rng))
+        lines = list(with_a_few_capacities(model, rng))
         check(name, lines, [], verdicts_and_forces)
         check(name, lines, ["--peak"], table_rows)
         check(name, lines, ["--strength"], table_rows)

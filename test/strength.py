@@ -15,7 +15,8 @@ ROUND_FORCES = ["1", "2", "2", "5/2", "5", "10"]
 CLOSE_FORCES = ["0.999999", "0.9999995", "1", "1", "1.0000005", "1.000002", "2", "2.000001"]
 
 
-def with_capacities(model, rng, choices):
+def with_capacities_from(model, rng, choices):
+    """Gives some or all of the members forces from among the choices, and shuffles the lines."""
     chance = rng.choice([0.3, 0.8, 1])
     members = [member for member in model.members() if rng.random() < chance] or model.members()
     lines = model.text.splitlines()
@@ -37,7 +38,7 @@ for make_model, share, choices in [
 ]:
     for seed in range(count // share):
         rng = random.Random(seed)
-        model = with_capacities(make_model(rng), rng, choices)
+        model = with_capacities_from(make_model(rng), rng, choices)
         if not model.members():
             continue
         try:

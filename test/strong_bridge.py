@@ -36,7 +36,7 @@ def bridge(supports):
                 yield f"cable stay{i} T{p} D{i}"
 
 
-def with_capacities(lines):
+def with_every_capacity(lines):
     rng = random.Random(2)
     plain = Model("\n".join(lines))
     yield plain.text
@@ -46,7 +46,7 @@ def with_capacities(lines):
 
 
 def row_without_end_stay(supports):
-    model = Model("\n".join(with_capacities(bridge(supports))))
+    model = Model("\n".join(with_every_capacity(bridge(supports))))
     assert len(model.bars()) == 90 and len(model.members()) == 110
     start = time.monotonic()
     rows = read_strength(model)
